@@ -1,0 +1,21 @@
+// The words that the rest of the program shares.
+
+// The system calls read the largest 32-bit number as "leave unchanged", so nobody can have it.
+pub const max_id = 4_294_967_294
+
+pub type Id = Int where 0 <= it <= max_id
+
+// Users and groups are numbered separately, and planned in the same way.
+pub table Kind | id_name: Str | file_name: Str {
+  user         | "UID"        | "passwd"
+  group        | "GID"        | "group"
+}
+
+pub type Server = first | second
+
+// A user or a group on one server. Accounts with the same `owner` are the same person, or the same
+// group.
+pub data Account { server: Server, name: Text, id: Id, owner: Size, is_pinned: Bool = false }
+
+// Gives a new number to all that has the number `from` on one server.
+pub data Step { server: Server, from: Id, to: Id }
