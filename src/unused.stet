@@ -1,0 +1,57 @@
+// Hands out numbers that neither server uses, from the ranges that useradd would choose.
+import ./ids { Id }
+
+const first_system_id = 100  // Distributions assign the numbers below this one.
+const first_regular_id = 1000
+
+// Debian and systemd keep these for themselves. They include nobody, and the 16-bit -1.
+const first_reserved_id = 60_000
+const last_reserved_id = 65_535
+
+pub fn is_system(id: Id) -> Bool { id < first_regular_id }
+
+pub type UnusedIds { used: Set<Int>, next_system: Int, next_regular: Int }
+
+pub fn UnusedIds.new(used: [Id]) -> UnusedIds {
+  // A gap below the highest regular number may be a deleted account, whose files are still around.
+  highest = used.filter(id => first_regular_id <= id < first_reserved_id).max()
+  UnusedIds {
+    used: Set.of(used.map(id => Int(id))),
+    next_system: first_regular_id - 1,
+    next_regular: if highest is some(id) { id + 1 } else { first_regular_id },
+  }
+}
+
+pub fn UnusedIds.take_regular(edit self) -> Id {
+  while @used.has(@next_regular) or first_reserved_id <= @next_regular <= last_reserved_id {
+    @next_regular += 1
+  }
+
+  id = Id.of(@next_regular) else panic("two servers can't use up four billion IDs")
+  @next_regular += 1
+  id
+}
+
+// Gives a regular number if the system range is full.
+pub fn UnusedIds.take_system(edit self) -> Id {
+  while @next_system >= first_system_id {
+    id = Id(@next_system)
+    @next_system -= 1
+    if not @used.has(id) { return id }
+  }
+
+  @take_regular()
+}
+
+test "regular numbers go on from the highest, and skip the reserved range" {
+  var low = UnusedIds.new([0, 1000, 1005, 65_534, 4_000_000_000])
+  expect low.take_regular() == 1006 and low.take_regular() == 1007
+
+  var high = UnusedIds.new([59_998, 65_536])
+  expect high.take_regular() == 59_999 and high.take_regular() == 65_537
+}
+
+test "system numbers count down, until there are none left" {
+  var unused = UnusedIds.new(List.filled_by(897, n => Id(102 + n)))
+  expect List.filled_by(4, _ => unused.take_system()) == [999, 101, 100, 1000]
+}
