@@ -1,0 +1,149 @@
+// Accounts for every line of a passwd or group file. A line is an entry only if it's well formed,
+// and glibc read the same name and numbers from it.
+import ./glibc { Glibc, Record }
+import ./ids { Id, Kind, max_id }
+
+pub data Entry {
+  line: Int,
+  name: Text,
+  id: Id,
+  primary_gid: Id? = none,   // for a user
+  members: List<Text> = [],  // for a group
+}
+
+pub data BadLine { line: Int, flaw: Flaw }
+pub data AccountFile { entries: List<Entry>, bad_lines: List<BadLine> }
+
+pub type Flaw =
+  | stray_byte(Text)
+  | network_accounts
+  | field_count(found: Int, expected: Int)
+  | bad_name(Text)
+  | bad_id(Kind, Text)
+  | repeated_name(Text, first_line: Int)
+  | skipped_by_glibc
+  | misread_by_glibc
+
+pub fn Flaw.explanation(self) -> Text {
+  match self {
+    :stray_byte(what) => "the line has {what} in it"
+    :network_accounts =>
+      "a line that starts with + or - refers to NIS accounts, which aren't in this file"
+    :field_count(found, expected) => "expected {expected} fields between colons, but found {found}"
+    :bad_name(name) => "\"{name}\" isn't a usable name"
+    :bad_id(kind, text) => "the {kind.id_name} \"{text}\" isn't a number from 0 to {max_id}"
+    :repeated_name(name, first_line) => "{name} is already on line {first_line}"
+    :skipped_by_glibc => "glibc skips this line"
+    :misread_by_glibc => "glibc reads another name or number than this line shows"
+  }
+}
+
+// Nothing but spaces comes before the first #, or the end of the line.
+pub spec fn is_blank_or_comment(line: [u8]) -> Bool {
+  every at, byte in line {
+    byte.is_space() or any before in 0..=at { line[before] == '#' }
+  }
+}
+
+// The entry has the name and the ID that are written on the line.
+pub spec fn is_written_on(entry: Entry, line: [u8]) -> Bool {
+  fields = line.parts(':')
+  fields.size > 2 and entry.name.bytes == fields[0] and entry.id == value_of_digits(fields[2], 10)
+}
+
+pub fn read(kind: Kind, contents: [u8]) -> AccountFile {
+  // No line vanishes, whatever the C code returns.
+  claim if succeeds {
+    every at, line in contents.parts('\n') {
+      is_blank_or_comment(line)
+        or (any entry in result.entries { entry.line == at + 1 and is_written_on(entry, line) })
+        or (any bad in result.bad_lines { bad.line == at + 1 })
+    }
+  }
+
+  records = match kind {
+    :user => Glibc.read_passwd(contents)
+    :group => Glibc.read_group(contents)
+  }
+
+  records_by_end = Map.of(records, record => (Int(record.end), record))
+  lines = contents.split('\n').list()
+  var entries = List<Entry>(), bad_lines = List<BadLine>()
+  var first_lines = Map<Text, Int>(), end = 0
+  for at, line in lines {
+    invariant every done in 0..at {
+      is_blank_or_comment(lines[done])
+        or (any entry in entries { entry.line == done + 1 and is_written_on(entry, lines[done]) })
+        or (any bad in bad_lines { bad.line == done + 1 })
+    }
+
+    end = min(end + line.size + 1, contents.size)  // The last line may have no newline.
+    if is_ignored(line) { continue }
+    entry = read_entry(kind, at + 1, line, records_by_end.get(end)) catch flaw {
+      bad_lines.push(BadLine { line: at + 1, flaw })
+      continue
+    }
+
+    if first_lines.get(entry.name) is some(first_line) {
+      bad_lines.push(BadLine { line: at + 1, flaw: :repeated_name(entry.name, first_line) })
+    } else {
+      first_lines[entry.name] = entry.line
+      entries.push(entry)
+    }
+  }
+
+  AccountFile { entries, bad_lines }
+}
+
+fn is_ignored(line: [u8]) -> Bool {
+  claim if result { is_blank_or_comment(line) }
+
+  first = line.find_where(byte => not byte.is_space()) else return true
+  line[first] == '#'
+}
+
+fn read_entry(kind: Kind, line_number: Int, line: [u8], found: Record?) -> Entry {
+  claim if succeeds { result.line == line_number and is_written_on(result, line) }
+
+  if line.has(0) { fail Flaw.stray_byte("a zero byte") }
+  if line.has('\r') { fail Flaw.stray_byte("a carriage return") }
+  if line.starts_with("+") or line.starts_with("-") { fail Flaw.network_accounts }
+
+  fields = line.split(':').list()
+  expected = if kind is :user { 7 } else { 4 }
+  if fields.size != expected { fail Flaw.field_count(fields.size, expected) }
+
+  // glibc takes "-0" for 0, and older versions wrap a number that's too large.
+  name = read_name(fields[0])
+  id = read_id(kind, fields[2])
+  primary_gid: Id? = if kind is :user { read_id(:group, fields[3]) } else { none }
+
+  record = found else fail Flaw.skipped_by_glibc
+  if record.name != fields[0]
+      or record.id != id
+      or record.primary_gid.map(gid => Int(gid)) != primary_gid {
+    fail Flaw.misread_by_glibc
+  }
+
+  members = record.members.map(member => read_name(member))
+  Entry { line: line_number, name, id, primary_gid, members }
+}
+
+fn read_id(kind: Kind, field: [u8]) -> Id {
+  claim if succeeds { result == value_of_digits(field, 10) }
+
+  number = field.parse_digits(10) else fail Flaw.bad_id(kind, field.utf8_lossy())
+  Id.of(number) else fail Flaw.bad_id(kind, field.utf8_lossy())
+}
+
+// A name has to be one word in merge.txt and in a list of members, and safe to show in a command.
+fn read_name(field: [u8]) -> Text {
+  claim if succeeds { result.bytes == field }
+
+  name = field.utf8() else fail Flaw.bad_name(field.utf8_lossy())
+  if name.is_empty() or name.chars.any(c => c is ' ' | ',' or c.is_unsafe_to_print()) {
+    fail Flaw.bad_name(name)
+  }
+
+  name
+}

@@ -1,0 +1,90 @@
+const passwd = "root:x:0:0:root:/root:/bin/sh\n\n  # staff\nann:x:01000:50:Ann:/home/ann:/bin/sh"
+const group = "root:x:0:\n# staff\nops:x:50:ann, bob,\n"
+
+test "users are read, apart from blank lines and comments" {
+  expect read(:user, passwd) == AccountFile {
+    entries: [
+      Entry { line: 1, name: "root", id: 0, primary_gid: 0 },
+      Entry { line: 4, name: "ann", id: 1000, primary_gid: 50 },
+    ],
+    bad_lines: [],
+  }
+}
+
+test "a group has the members that glibc finds" {
+  expect read(:group, group).entries[1]
+    == Entry { line: 3, name: "ops", id: 50, members: ["ann", "bob"] }
+}
+
+// Reads the line between two good ones, which mustn't be affected.
+fn flaw_in(kind: Kind, line: [u8]) -> Flaw? {
+  rest = if kind is :user { "1::/:" } else { "" }
+  file = read(kind, concat(["before:x:1:{rest}\n", line, "\nafter:x:2:{rest}\n"]))
+  expect file.entries.size + file.bad_lines.size == 3
+  expect file.entries.first()?.line == 1 and file.entries.last()?.line == 3
+  file.bad_lines.first()?.flaw
+}
+
+test "an ID has to be plain digits, and in range" {
+  id = each(
+    "",
+    "1o",
+    "-1",
+    "-0",
+    "+5",
+    " 5",
+    "5 ",
+    "0x10",
+    "4294967295",
+    "4294967296",
+    "99999999999999999999",
+  )
+  expect flaw_in(:user, "ann:x:{id}:1::/:") == :bad_id(:user, id)
+  expect flaw_in(:user, "ann:x:1:{id}::/:") == :bad_id(:group, id)
+  expect flaw_in(:group, "ops:x:{id}:") == :bad_id(:group, id)
+}
+
+test "the largest ID, and a full name in Latin-1, are fine" {
+  expect flaw_in(:user, concat(["rene:x:4294967294:4294967294:Ren", [0xe9], ":/:"])) is none
+}
+
+test "lines that glibc would guess at are reported" {
+  expect flaw_in(:user, "ann:x:7:7") == :field_count(4, 7)
+  expect flaw_in(:user, "ann:x:7:7::/:/bin/shbob:x:8:8::/:") == :field_count(13, 7)
+  expect flaw_in(:group, "ops:x:7") == :field_count(3, 4)
+  expect flaw_in(:user, "+::::::") == :network_accounts
+  expect flaw_in(:group, "-ops:x:7:") == :network_accounts
+  expect flaw_in(:group, "ops:x:7:ann\r") == :stray_byte("a carriage return")
+  expect flaw_in(:group, "\0ops:x:7:") == :stray_byte("a zero byte")
+}
+
+test "a name has to be one printable word, used once" {
+  name = each("", " ann", "a b", "a,b", "a\x1b[2J")
+  expect flaw_in(:user, "{name}:x:7:7::/:") == :bad_name(name)
+  expect flaw_in(:group, concat([[0xff], ":x:7:"])) == :bad_name("\u{fffd}")
+  expect flaw_in(:group, "ops:x:7:ann ,bob") == :bad_name("ann ")
+  expect flaw_in(:group, "before:x:7:") == :repeated_name("before", 1)
+}
+
+test "a good line is reported if glibc drops it, or reads it differently" {
+  Glibc.read_group.answer_next([])
+  expect read(:group, "ops:x:7:\n").bad_lines == [BadLine { line: 1, flaw: :skipped_by_glibc }]
+
+  ann = Record { end: 14, name: copy "ann".bytes, id: 7, primary_gid: 8 }
+  Glibc.read_passwd.answer_next([
+    each(Record { ..ann, id: 0 }, Record { ..ann, primary_gid: 0 }, Record { ..ann, name: [] }),
+  ])
+  expect read(:user, "ann:x:7:8::/:\n").bad_lines == [BadLine { line: 1, flaw: :misread_by_glibc }]
+}
+
+test "glibc agrees about every line that's well formed, whichever byte is damaged" {
+  (kind, sample) = each((Kind.user, passwd), (Kind.group, group))
+  for at in 0..sample.size {
+    for byte in "\0\t\n\x0b\x0c\r #+-,:09a\x7f".bytes {
+      var damaged = copy sample.bytes
+      damaged[at] = byte
+      flaws = read(kind, damaged).bad_lines.map(bad => bad.flaw)
+      expect not flaws.has(:skipped_by_glibc) and not flaws.has(:misread_by_glibc)
+    }
+  }
+}
