@@ -19,3 +19,12 @@ pub data Account { server: Server, name: Text, id: Id, owner: Size, is_pinned: B
 
 // Gives a new number to all that has the number `from` on one server.
 pub data Step { server: Server, from: Id, to: Id }
+
+// Why there's no plan. Each reason is a line for the administrator.
+pub data Refusal { reasons: List<Text> }
+
+pub fn refuse_if_any(reasons: [Text]) {
+  claim succeeds == reasons.is_empty()
+
+  if not reasons.is_empty() { fail Refusal { reasons } }
+}
