@@ -1,0 +1,65 @@
+// All that the administrator's folder says, once every line of it has been checked.
+import io
+import ./account_file { Entry }
+import ./ids { Kind, Server, refuse_if_any }
+import ./merge_file { Instruction }
+
+pub data Machine { name: Text, users: List<Entry>, groups: List<Entry> }
+pub data Merge { machines: [Machine; 2], instructions: List<Instruction> }
+
+pub fn Merge.machine(self, server: Server) -> read Machine { @machines[Int(server)] }
+
+pub fn Machine.entries(self, kind: Kind) -> [Entry] {
+  match kind {
+    :user => @users
+    :group => @groups
+  }
+}
+
+// Reports the bad lines of all four account files together.
+pub fn load(folder: Path) -> Merge {
+  wishes = merge_file.parse(io.read_text("{folder}/merge.txt"))
+  var reasons = List<Text>()
+  first = load_machine(folder, wishes.server_names[0], edit reasons)
+  second = load_machine(folder, wishes.server_names[1], edit reasons)
+  refuse_if_any(reasons)
+
+  // This waits for clean files, or one bad group line would be reported again for each of its
+  // users.
+  refuse_if_any(missing_primary_groups(first) + missing_primary_groups(second))
+  Merge { machines: [first, second], instructions: wishes.instructions }
+}
+
+fn load_machine(folder: Path, name: Str, edit reasons: List<Text>) -> Machine {
+  users = load_entries(folder, name, :user, edit reasons)
+  groups = load_entries(folder, name, :group, edit reasons)
+  Machine { name, users, groups }
+}
+
+fn load_entries(
+  folder: Path,
+  server_name: Str,
+  kind: Kind,
+  edit reasons: List<Text>,
+) -> List<Entry> {
+  file = account_file.read(kind, io.read("{folder}/{server_name}/{kind.file_name}"))
+  for bad in file.bad_lines {
+    reasons.push("{server_name}/{kind.file_name}:{bad.line}: {bad.flaw.explanation()}")
+  }
+
+  file.entries
+}
+
+// Such a user would end up in whichever group came to have that number.
+fn missing_primary_groups(machine: Machine) -> List<Text> {
+  gids = Set.of(machine.groups.map(group => group.id))
+  var reasons = List<Text>()
+  for user in machine.users {
+    if user.primary_gid is some(gid) and not gids.has(gid) {
+      place = "{machine.name}/passwd:{user.line}"
+      reasons.push("{place}: {user.name}'s primary group, {gid}, isn't in {machine.name}/group")
+    }
+  }
+
+  reasons
+}
