@@ -1,0 +1,35 @@
+import ./samples { merge_of }
+
+fn users(on_a: Str, on_b: Str, instructions: Str) -> List<Account> {
+  var reasons = List<Text>()
+  roster = Roster.new(merge_of(on_a, on_b, instructions), :user, edit reasons)
+  expect reasons.is_empty()
+  roster.accounts
+}
+
+test "accounts are the same only if merge.txt says so, for that kind" {
+  accounts = users("ann=1 bob=2", "bob=3 asmith=4", "same user a:ann b:asmith\ncommon group bob")
+  expect accounts.map(account => account.owner) == [0, 1, 2, 0]
+}
+
+test "lines that share an account make one person" {
+  accounts =
+    users("ann=1 root=0 toor=0", "root=0 bob=1", "common user root\nsame user b:root a:toor")
+  expect accounts.map(account => account.owner) == [0, 1, 1, 1, 2]
+}
+
+test "an account is pinned by its name or its number, and root and nobody always are" {
+  accounts =
+    users("root=0 db=5 web=6", "db=5 web=6 nobody=65534", "pin users a:db b:6\npin group a:web")
+  expect accounts.map(account => account.is_pinned) == [true, true, false, false, true, true]
+}
+
+test "a name wins over a number" {
+  expect users("7=1 db=7", "", "pin user a:7").map(account => account.is_pinned) == [true, false]
+}
+
+test "each account that doesn't exist is reported" {
+  var reasons = List<Text>()
+  _ = Roster.new(merge_of("ops=1", "", "common group ops\npin group a:2"), :group, edit reasons)
+  expect reasons == ["merge.txt:2: b has no group ops", "merge.txt:3: a has no group 2"]
+}
