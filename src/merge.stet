@@ -1,13 +1,18 @@
 // All that the administrator's folder says, once every line of it has been checked.
 import io
 import ./account_file { Entry }
-import ./ids { Kind, Server, refuse_if_any }
+import ./ids { Account, Kind, Server, refuse_if_any }
 import ./merge_file { Instruction }
 
 pub data Machine { name: Text, users: List<Entry>, groups: List<Entry> }
 pub data Merge { machines: [Machine; 2], instructions: List<Instruction> }
 
 pub fn Merge.machine(self, server: Server) -> read Machine { @machines[Int(server)] }
+
+// The account as merge.txt would name it.
+pub fn Merge.label(self, account: Account) -> Text {
+  "{@machine(account.server).name}:{account.name}"
+}
 
 pub fn Machine.entries(self, kind: Kind) -> [Entry] {
   match kind {

@@ -11,7 +11,7 @@ const always_pinned: [Id; 2] = [0, 65_534]
 pub data Roster {
   kind: Kind,
   accounts: List<Account>,
-  pin_lines: Map<Size, Int>,  // the line of merge.txt that pins each account, if one does
+  pin_lines: Map<Size, Int>,  // the line of each pin that the administrator could remove
 }
 
 // Adds a reason for each account that merge.txt names and the server doesn't have.
@@ -34,7 +34,7 @@ pub fn Roster.new(merge: Merge, kind: Kind, edit reasons: List<Text>) -> Roster 
     for at in named {
       match instruction.verb {
         :same => _ = owners.union(named[0], at)
-        :pin => pin_lines[at] = instruction.line
+        :pin => if not always_pinned.has(accounts[at].id) { pin_lines[at] = instruction.line }
       }
     }
   }

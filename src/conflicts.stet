@@ -1,0 +1,91 @@
+// Explains what makes a roster impossible to plan. If there's nothing, there's always a plan.
+import ./ids { Account, Id, Kind, Server }
+import ./merge { Merge }
+import ./roster { Roster }
+
+pub fn explain(merge: Merge, roster: Roster) -> List<Text> {
+  kind = roster.kind
+  parties = List.filled_by(roster.accounts.size, at => party_at(merge, roster, at))
+  on_one_server = Server.all.flat_map(server => {
+    clashes_among(roster, account => account.server == server).map(clash => match clash {
+      :two_owners(a, b) => already_shared(kind, parties[a], parties[b])
+      :two_numbers(a, b) => would_be_pooled(kind, parties[a], parties[b])
+    })
+  })
+
+  // Pins are only compared once it's clear who has which number.
+  if not on_one_server.is_empty() { return on_one_server }
+  clashes_among(roster, account => account.is_pinned).map(clash => match clash {
+    :two_owners(a, b) => pinned_together(kind, parties[a], parties[b])
+    :two_numbers(a, b) => pinned_apart(kind, parties[a], parties[b])
+  })
+}
+
+// Two accounts, by their positions in the roster, that can't both keep their numbers.
+type Clash = two_owners(Size, Size) | two_numbers(Size, Size)
+
+// Compares each included account with the first that has its number, and the first that has its
+// owner.
+fn clashes_among(roster: Roster, is_included: fn(Account) -> Bool) -> List<Clash> {
+  var first_with_id = Map<Id, Size>(), first_with_owner = Map<Size, Size>()
+  var clashes = List<Clash>()
+  for at, account in roster.accounts {
+    if not is_included(account) { continue }
+    same_id = first_with_id.get_or_insert(account.id, at)
+    if roster.accounts[same_id].owner != account.owner { clashes.push(:two_owners(same_id, at)) }
+
+    same_owner = first_with_owner.get_or_insert(account.owner, at)
+    if roster.accounts[same_owner].id != account.id { clashes.push(:two_numbers(same_owner, at)) }
+  }
+
+  clashes
+}
+
+// What a message says about an account. A pin that's on no line is one that always holds.
+data Party { label: Text, id: Id, pin_line: Int? }
+
+fn party_at(merge: Merge, roster: Roster, at: Size) -> Party {
+  account = roster.accounts[at]
+  Party { label: merge.label(account), id: account.id, pin_line: roster.pin_lines.get(at) }
+}
+
+fn already_shared(kind: Kind, a: Party, b: Party) -> Text {
+  "{a.label} and {b.label} already share {kind.id_name} {a.id}. {how_to_join(kind, a, b)} "
+    + "If not, separate them by hand first, since no plan can tell their files apart."
+}
+
+fn would_be_pooled(kind: Kind, a: Party, b: Party) -> Text {
+  "merge.txt makes {a.label} and {b.label} one {owner_noun(kind)}, "
+    + "but they have {kind.id_name}s {a.id} and {b.id} on the same server. "
+    + "Giving them one number would pool their access for good, so keep them separate."
+}
+
+fn pinned_together(kind: Kind, a: Party, b: Party) -> Text {
+  advice = if has_removable_pin(a, b) { " If not, remove a pin." } else { "" }
+  "conflicting pins: {describe_pin(kind, a)} and {describe_pin(kind, b)}, "
+    + "but only one {owner_noun(kind)} can have that number. {how_to_join(kind, a, b)}{advice}"
+}
+
+fn pinned_apart(kind: Kind, a: Party, b: Party) -> Text {
+  advice = if has_removable_pin(a, b) { "Remove a pin, or keep" } else { "Keep" }
+  "conflicting pins: {describe_pin(kind, a)} and {describe_pin(kind, b)}, "
+    + "but merge.txt makes them one {owner_noun(kind)}, with one number. {advice} them separate."
+}
+
+fn has_removable_pin(a: Party, b: Party) -> Bool {
+  a.pin_line is not none or b.pin_line is not none
+}
+
+fn describe_pin(kind: Kind, party: Party) -> Text {
+  why = if party.pin_line is some(line) { "merge.txt:{line}" } else { "always pinned" }
+  "{party.label} stays at {kind.id_name} {party.id} ({why})"
+}
+
+fn how_to_join(kind: Kind, a: Party, b: Party) -> Text {
+  "If they're the same, add \"same {kind.name} {a.label} {b.label}\" to merge.txt."
+}
+
+table owner_noun(kind: Kind) -> Str {
+  :user  => "person"
+  :group => "group"
+}
