@@ -7,6 +7,8 @@ import io
 import printf
 import ./ids { Refusal }
 import ./merge
+import ./plan
+import ./report
 
 // Plans a safe order for changing user and group IDs when two servers are merged. FOLDER has
 // merge.txt, and a folder for each server with copies of its passwd and group files.
@@ -16,11 +18,7 @@ Options is cli.Cli { folder as "FOLDER" }
 
 fn plan_for(folder: Path) -> Text {
   loaded = merge.load(folder)
-  lines = loaded.machines.map(machine => {
-    "{machine.name} has {machine.users.size.with_noun("user")} and {machine.groups.size.with_noun("group")}.\n"
-  })
-
-  lines.join("")
+  report.render(loaded, plan.for_merge(loaded))
 }
 
 fn refuse(refusal: Refusal) -> u8 {

@@ -21,10 +21,61 @@ fn refused(lines: [Str]) -> CommandResult {
   CommandResult { exit_code: 1, stderr: lines.join("\n") + "\n" }
 }
 
-test "a folder of good files is accepted" with scenarios {
+test "a swap is planned through a spare" with scenarios {
   with_servers(() => {
+    result = run_command("in")
+    expect result.exit_code == 0 and result.stderr == ""
+    expect result.stdout.starts_with("""
+      Renumbering plan for a and b
+        a: move 0 of 2 users and 0 of 1 group, in 0 steps
+        b: move 2 of 2 users and 1 of 1 group, in 4 steps
+
+      Final numbers for users
+         UID  a    b
+        1000  ann  ann (from 1001)
+        1001  bob  bob (from 1000)
+
+      Final numbers for groups
+        GID  a      b
+         50  staff  staff (from 60)
+
+      How to follow this plan
+      """)
+
+    expect result.stdout.cut_text("Steps on a\n").1 == """
+        There are none.
+
+      Steps on b
+        1. Move user bob from 1000 to 1002, a spare, until step 3
+             usermod -u 1002 bob
+             find $\{DISKS:?} -xdev -uid 1000 -exec chown -h bob \{} +
+        2. Move user ann from 1001 to 1000
+             usermod -u 1000 ann
+             find $\{DISKS:?} -xdev -uid 1001 -exec chown -h ann \{} +
+        3. Move user bob from 1002 to 1001
+             usermod -u 1001 bob
+             find $\{DISKS:?} -xdev -uid 1002 -exec chown -h bob \{} +
+        4. Move group staff from 60 to 50
+             groupmod -g 50 staff
+             find $\{DISKS:?} -xdev -gid 60 -exec chgrp -h staff \{} +
+
+      """
+  })
+}
+
+test "conflicting pins, or a mistyped name, give no plan" with scenarios {
+  with_servers(() => {
+    write_file("in/merge.txt", "servers a b\ncommon user ann\npin users a:ann b:ann")
+    expect run_command("in") == refused([
+      "conflicting pins: a:ann stays at UID 1000 (merge.txt:3) and b:ann stays at UID 1001 "
+        + "(merge.txt:3), but merge.txt makes them one person, with one number. "
+        + "Remove a pin, or keep them separate.",
+      "renumber: no plan, because of 1 problem",
+    ])
+
+    write_file("in/merge.txt", "servers a b\npin group b:staf")
     expect run_command("in")
-      == CommandResult { stdout: "a has 2 users and 1 group.\nb has 2 users and 1 group.\n" }
+      == refused(["merge.txt:2: b has no group staf", "renumber: no plan, because of 1 problem"])
   })
 }
 

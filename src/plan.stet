@@ -1,8 +1,29 @@
-// Plans the users, or the groups, of both servers.
-import ./ids { Account, Server }
+// Plans the users and the groups of both servers, or explains why that can't be done.
+import ./conflicts
+import ./ids { Account, Kind, Server, refuse_if_any }
+import ./merge { Merge }
 import ./numbering
 import ./ordering
+import ./roster { Roster }
 import ./safety { SafePlan }
+
+pub data Plan { users: SafePlan, groups: SafePlan }
+
+pub fn Plan.of(self, kind: Kind) -> read SafePlan {
+  match kind {
+    :user => @users
+    :group => @groups
+  }
+}
+
+pub fn for_merge(merge: Merge) -> Plan {
+  var reasons = List<Text>()
+  users = Roster.new(merge, :user, edit reasons)
+  groups = Roster.new(merge, :group, edit reasons)
+  refuse_if_any(reasons)
+  refuse_if_any(conflicts.explain(merge, users) + conflicts.explain(merge, groups))
+  Plan { users: make(users.accounts), groups: make(groups.accounts) }
+}
 
 // The accounts have to be free of conflicts.
 pub fn make(accounts: [Account]) -> SafePlan {

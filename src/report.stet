@@ -1,0 +1,141 @@
+// Writes a plan for the administrator to read and follow.
+import shlex
+import unicode
+import ./ids { Account, Id, Kind, Server, Step }
+import ./merge { Merge }
+import ./plan { Plan }
+import ./safety { SafePlan }
+
+const how_to_follow = """
+  How to follow this plan
+    - Set DISKS to the mount points of the server's own file systems: DISKS='/ /home /var'
+    - Stop the processes of the accounts that move, and add no accounts until you're done.
+    - Take a server's steps in order, as root. Either server can go first.
+    - You can stop anywhere, but go on from that very command, and never past one that failed.
+    - chown and chgrp clear set-user-ID and set-group-ID bits, and don't touch ACLs or quotas.
+      Note those first, and put them back afterward.
+  """
+
+pub fn render(merge: Merge, plan: Plan) -> Text {
+  var sections =
+    [summary(merge, plan)] + Kind.all.map(kind => final_numbers(merge, kind, plan.of(kind)))
+  if Kind.all.any(kind => not plan.of(kind).steps.is_empty()) {
+    sections.push("{how_to_follow}\n")
+    for server in Server.all { sections.push(steps_section(merge, server, plan)) }
+  }
+
+  sections.join("\n")
+}
+
+fn summary(merge: Merge, plan: Plan) -> Text {
+  var text = "Renumbering plan for {merge.machine(:first).name} and {merge.machine(:second).name}\n"
+  for server in Server.all {
+    moving = Kind.all.map(kind => count_moving(kind, server, plan.of(kind))).join(" and ")
+    steps = Kind.all.sum(kind => plan.of(kind).steps.count(step => step.server == server))
+    text.add("  {merge.machine(server).name}: move {moving}, in {steps.with_noun("step")}\n")
+  }
+
+  text
+}
+
+fn count_moving(kind: Kind, server: Server, plan: SafePlan) -> Text {
+  accounts = plan.accounts.filter(account => account.server == server)
+  moving = accounts.count(account => account.id != plan.final_ids[account.owner])
+  "{moving.with_commas()} of {accounts.size.with_noun(kind.name)}"
+}
+
+fn final_numbers(merge: Merge, kind: Kind, plan: SafePlan) -> Text {
+  var rows: List<List<Text>> = [
+    ["  {kind.id_name}", merge.machine(:first).name, merge.machine(:second).name],
+  ]
+  by_final_id = plan.accounts.group_by(account => plan.final_ids[account.owner])
+  for id in by_final_id.keys().sorted() {
+    cells = Server.all.map(server => {
+      table_cell(by_final_id[id].filter(account => account.server == server), id)
+    })
+
+    rows.push(["  {id}"] + cells)
+  }
+
+  "Final numbers for {kind.name}s\n{unicode.format_table(rows, [:right])}"
+}
+
+// These are one owner's accounts on one server, so they have one ID between them.
+fn table_cell(accounts: [Account], final_id: Id) -> Text {
+  first = accounts.first() else return "-"
+  names = accounts.map(account => account.name).join(", ")
+  if first.id != final_id { return "{names} (from {first.id})" }
+  if accounts.any(account => account.is_pinned) { "{names} (pinned)" } else { names }
+}
+
+fn steps_section(merge: Merge, server: Server, plan: Plan) -> Text {
+  var text = "Steps on {merge.machine(server).name}\n", next_number = 1
+  for kind in Kind.all {
+    steps = plan.of(kind).steps.filter(step => step.server == server)
+    text.add(numbered_steps(kind, server, plan.of(kind).accounts, steps, next_number))
+    next_number += steps.size
+  }
+
+  if next_number == 1 { text.add("  There are none.\n") }
+  text
+}
+
+fn numbered_steps(
+  kind: Kind,
+  server: Server,
+  accounts: [Account],
+  steps: [Step],
+  first_number: Int,
+) -> Text {
+  var names_by_id = Map<Id, List<Text>>()
+  for account in accounts {
+    if account.server == server { names_by_id.get_or_insert(account.id, []).push(account.name) }
+  }
+
+  returns = returns_from_spare(steps)
+  var text = ""
+  for at, step in steps {
+    names = names_by_id.swap_remove(step.from) else panic("a safe step moves someone")
+    text.add(
+      "  {first_number + at}. Move {kind.name} {names.join(", ")} from {step.from} to {step.to}"
+    )
+    if returns.get(at) is some(back) { text.add(", a spare, until step {first_number + back}") }
+    text.add("\n")
+    for command in commands(kind, step, names) { text.add("       {command}\n") }
+    names_by_id[step.to] = names
+  }
+
+  text
+}
+
+// For each step that parks an account, finds the later one that moves it on.
+fn returns_from_spare(steps: [Step]) -> Map<Size, Size> {
+  var arrivals = Map<Id, Size>(), returns = Map<Size, Size>()
+  for at, step in steps {
+    if arrivals.swap_remove(step.from) is some(parked) { returns[parked] = at }
+    arrivals[step.to] = at
+  }
+
+  returns
+}
+
+table tools(kind: Kind) -> (Str, Str, Str) {
+  :user  => ("usermod -u", "-uid", "chown")
+  :group => ("groupmod -g", "-gid", "chgrp")
+}
+
+// groupmod also updates the users whose primary group it is, and other members are listed by name.
+fn commands(kind: Kind, step: Step, names: [Text]) -> List<Text> {
+  (renumber, find_test, change_owner) = tools(kind)
+  var lines = List<Text>()
+  for at, name in names {
+    // Only a second name for the same account may take an ID that's in use.
+    share = if at > 0 { " -o" } else { "" }
+    lines.push("{renumber} {step.to}{share} {shlex.quote(name)}")
+  }
+
+  // Files are handed over by name, so that they stay put if the command above was refused.
+  owner = shlex.quote(names[0])
+  lines.push("find $\{DISKS:?} -xdev {find_test} {step.from} -exec {change_owner} -h {owner} \{} +")
+  lines
+}

@@ -1,0 +1,47 @@
+import ./samples { merge_of }
+
+fn report_for(on_a: Str, on_b: Str, instructions: Str) -> Text {
+  merge = merge_of(on_a, on_b, instructions)
+  render(merge, plan.for_merge(merge))
+}
+
+test "servers that already agree get their numbers, and no steps" {
+  expect report_for("db=5", "web=6", "pin user a:db") == """
+    Renumbering plan for a and b
+      a: move 0 of 1 user and 0 of 1 group, in 0 steps
+      b: move 0 of 1 user and 0 of 1 group, in 0 steps
+
+    Final numbers for users
+      UID  a            b
+        5  db (pinned)  -
+        6  -            web
+
+    Final numbers for groups
+      GID  a   b
+        5  db  -
+        6  -   web
+
+    """
+}
+
+test "two names for one account move in one step" {
+  text = report_for("db=5", "x=5 y=5", "same user b:x b:y\nsame group b:x b:y")
+  expect text.contains("  999  -   x, y (from 5)\n")
+  expect text.contains("""
+      1. Move user x, y from 5 to 999
+           usermod -u 999 x
+           usermod -u 999 -o y
+           find $\{DISKS:?} -xdev -uid 5 -exec chown -h x \{} +
+      2. Move group x, y from 5 to 999
+    """)
+}
+
+test "a group's spare is returned by a step that's numbered after the users'" {
+  text = report_for("x=1 y=2", "x=2 y=1", "common users x y\ncommon groups x y")
+  expect text.contains("  4. Move group y from 1 to 1000, a spare, until step 6\n")
+}
+
+test "a name can't run a command" {
+  lines = commands(:user, Step { server: :first, from: 1, to: 2 }, ["$(reboot)"])
+  expect lines[0] == "usermod -u 2 '$(reboot)'" and lines[1].contains(" -h '$(reboot)' ")
+}
