@@ -5,6 +5,7 @@ import ./ids { Account, Id, Kind, Server, Step }
 import ./merge { Merge }
 import ./plan { Plan }
 import ./safety { SafePlan }
+import ./warnings
 
 const how_to_follow = """
   How to follow this plan
@@ -17,8 +18,10 @@ const how_to_follow = """
   """
 
 pub fn render(merge: Merge, plan: Plan) -> Text {
-  var sections =
-    [summary(merge, plan)] + Kind.all.map(kind => final_numbers(merge, kind, plan.of(kind)))
+  var sections: List<Text> = [summary(merge, plan)]
+  to_check = warnings.find(merge, plan).map(warning => "  - {warning}\n")
+  if not to_check.is_empty() { sections.push("Check these first\n{to_check.join("")}") }
+  for kind in Kind.all { sections.push(final_numbers(merge, kind, plan.of(kind))) }
   if Kind.all.any(kind => not plan.of(kind).steps.is_empty()) {
     sections.push("{how_to_follow}\n")
     for server in Server.all { sections.push(steps_section(merge, server, plan)) }

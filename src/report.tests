@@ -45,3 +45,8 @@ test "a name can't run a command" {
   lines = commands(:user, Step { server: :first, from: 1, to: 2 }, ["$(reboot)"])
   expect lines[0] == "usermod -u 2 '$(reboot)'" and lines[1].contains(" -h '$(reboot)' ")
 }
+
+test "warnings come before the numbers" {
+  expect report_for("sam=1", "sam=2", "")
+    .contains("steps\n\nCheck these first\n  - a:sam and b:sam ")
+}

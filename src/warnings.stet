@@ -1,0 +1,43 @@
+// Finds what's wrong with names, which a plan for numbers leaves for the administrator to settle.
+import ./ids { Account, Kind, Server }
+import ./merge { Merge }
+import ./plan { Plan }
+
+pub fn find(merge: Merge, plan: Plan) -> List<Text> {
+  Kind.all.flat_map(kind => namesakes(merge, kind, plan.of(kind).accounts))
+    + Server.all.flat_map(server => unknown_members(merge, server))
+}
+
+// These may be a line that's missing from merge.txt.
+fn namesakes(merge: Merge, kind: Kind, accounts: [Account]) -> List<Text> {
+  var first_by_name = Map<Text, Account>(), warnings = List<Text>()
+  for account in accounts {
+    first = first_by_name.get_or_insert(account.name, account)
+    if first.owner != account.owner {
+      warnings.push(
+        "{merge.label(first)} and {merge.label(account)} are planned as different {kind.name}s. "
+          + "Rename one, or add \"common {kind.name} {account.name}\" to merge.txt."
+      )
+    }
+  }
+
+  warnings
+}
+
+// After the merge, such a name would let in someone from the other server.
+fn unknown_members(merge: Merge, server: Server) -> List<Text> {
+  machine = merge.machine(server)
+  user_names = Set.of(machine.users.map(user => user.name))
+  var warnings = List<Text>()
+  for group in machine.groups {
+    for member in group.members {
+      if user_names.has(member) { continue }
+      warnings.push(
+        "{machine.name}/group:{group.line}: {group.name} lists {member}, who has no account there. "
+          + "Anyone who comes with that name will be a member."
+      )
+    }
+  }
+
+  warnings
+}

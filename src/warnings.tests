@@ -1,0 +1,16 @@
+import ./samples { merge_of }
+
+test "one name for two owners is pointed out" {
+  merge = merge_of("sam=1", "sam=2", "common group sam")
+  expect find(merge, plan.for_merge(merge)) == [
+    "a:sam and b:sam are planned as different users. Rename one, or add \"common user sam\" to merge.txt.",
+  ]
+}
+
+test "a member needs an account on the group's own server" {
+  var merge = merge_of("ann=1", "bob=2", "")
+  merge.machines[1].groups[0].members = ["bob", "ann"]
+  expect find(merge, plan.for_merge(merge)) == [
+    "b/group:1: bob lists ann, who has no account there. Anyone who comes with that name will be a member.",
+  ]
+}
