@@ -107,6 +107,7 @@ fn read_entry(kind: Kind, line_number: Int, line: [u8], found: Record?) -> Entry
 
   if line.has(0) { fail Flaw.stray_byte("a zero byte") }
   if line.has('\r') { fail Flaw.stray_byte("a carriage return") }
+  if line.starts_with("\u{feff}") { fail Flaw.stray_byte("a byte order mark") }
   if line.starts_with("+") or line.starts_with("-") { fail Flaw.network_accounts }
 
   fields = line.split(':').list()
