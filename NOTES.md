@@ -16,3 +16,24 @@
 4. At the end, each person has one number on both servers, and nobody else has it. So does each group.
 5. No line of my files vanishes: it's an account, a comment or blank, or else I'm told what's wrong.
 6. Nobody is moved without need.
+
+## Other rules
+- An ID is plain decimal digits, from 0 to 4294967294.
+- A passwd line has exactly seven fields and a group line four, though glibc accepts other counts.
+- A name is UTF-8 with no space, comma or control character, and appears once in its file. The other
+  text fields may be in any encoding. merge.txt has to be UTF-8.
+- A line with a zero byte, a carriage return or a byte order mark is refused, as is NIS's `+` or `-`.
+- A primary group that isn't in the server's group file is refused, since any group could come to
+  have its number. A listed member who has no account only gets a warning.
+- Accounts that already share an ID on a server are refused unless merge.txt makes them the same.
+  Then they move in one step, and count as one when the fewest moves are chosen.
+- Rule 3 is about each server's own groups. Making two servers' groups the same joins their members
+  once the servers are merged.
+- A new number is one that neither server uses. For an account below 1000 it's the highest free one
+  from 999 down to 100. Otherwise, or if those run out, it follows the highest in use from 1000 to
+  59999, skipping 60000 to 65535. Accounts that aren't in the files, such as LDAP's, aren't known.
+- The spare is the next such number from 1000 up. There's one for users and one for groups, which
+  each cycle borrows in turn.
+- Problems come in rounds, and all of a round's are listed: merge.txt's syntax, bad lines, missing
+  primary groups, unknown accounts in merge.txt, and then conflicts.
+- A link in the folder that leads outside it isn't followed.
