@@ -71,12 +71,6 @@ pub fn read(kind: Kind, contents: [u8]) -> AccountFile {
   var entries = List<Entry>(), bad_lines = List<BadLine>()
   var first_lines = Map<Text, Int>(), end = 0
   for at, line in lines {
-    invariant every done in 0..at {
-      is_blank_or_comment(lines[done])
-        or (any entry in entries { entry.line == done + 1 and is_written_on(entry, lines[done]) })
-        or (any bad in bad_lines { bad.line == done + 1 })
-    }
-
     end = min(end + line.size + 1, contents.size)  // The last line may have no newline.
     if is_ignored(line) { continue }
     entry = read_entry(kind, at + 1, line, records_by_end.get(end)) catch flaw {

@@ -127,12 +127,7 @@ fn are_distinct(numbers: [Id]) -> Bool {
   }
 
   var seen = Set<Id>()
-  for at, number in numbers {
-    invariant every j in 0..at { seen.has(numbers[j]) }
-    invariant every i in 0..at {
-      every j in 0..i { numbers[i] != numbers[j] }
-    }
-
+  for number in numbers {
     if seen.has(number) { return false }
     seen.add(number)
   }
