@@ -44,9 +44,10 @@ it's printed, and can only pass if:
 is blank, a comment, listed as bad, or read as an entry with the name and ID that are written on it.
 
 **Only tested:**
-- that bad lines stop the run, and that merge.txt's people and pins are the ones that get checked
+- that good lines are accepted and bad ones stop the run
+- that merge.txt's people and pins are the ones that get checked
 - that conflicts are explained, and that there's always a plan if there are none
-- that no other plan moves fewer accounts, against a search of every choice on small servers
+- that no other plan changes fewer IDs, against a search of every choice on small servers
 - that the printed commands do what the steps say, and leave everyone with their groups and files.
   They're followed one at a time on a model, and the sample's with the real usermod and groupmod.
   The `find` commands are only run on the model.
