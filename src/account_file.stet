@@ -1,5 +1,5 @@
 // Accounts for every line of a passwd or group file. A line is an entry only if it's well formed,
-// and glibc read the same name and numbers from it.
+// and glibc read the same names and numbers from it.
 import ./glibc { Glibc, Record }
 import ./ids { Id, Kind, max_id }
 
@@ -45,10 +45,23 @@ pub spec fn is_blank_or_comment(line: [u8]) -> Bool {
   }
 }
 
-// The entry has the name and the ID that are written on the line.
-pub spec fn is_written_on(entry: Entry, line: [u8]) -> Bool {
+// What C's isspace accepts, which glibc skips before a member's name.
+const c_spaces = ascii_set(" \t\n\x0b\x0c\r")
+
+pub spec fn names_among(parts: [List<u8>]) -> List<List<u8>> {
+  parts.map(part => part.trim_start_chars(c_spaces)).filter(name => name.size > 0)
+}
+
+// The entry has the name, the ID, and the primary GID or the members that are written on the line.
+pub spec fn is_written_on(kind: Kind, entry: Entry, line: [u8]) -> Bool {
   fields = line.parts(':')
-  fields.size > 2 and entry.name.bytes == fields[0] and entry.id == value_of_digits(fields[2], 10)
+  fields.size > 3
+    and entry.name.bytes == fields[0]
+    and fields[2].parse_digits(10) == entry.id
+    and match kind {
+      :user => entry.primary_gid is some(gid) and fields[3].parse_digits(10) == gid
+      :group => entry.members.map(member => member.bytes) == names_among(fields[3].parts(','))
+    }
 }
 
 pub fn read(kind: Kind, contents: [u8]) -> AccountFile {
@@ -56,7 +69,9 @@ pub fn read(kind: Kind, contents: [u8]) -> AccountFile {
   claim if succeeds {
     every at, line in contents.parts('\n') {
       is_blank_or_comment(line)
-        or (any entry in result.entries { entry.line == at + 1 and is_written_on(entry, line) })
+        or (any entry in result.entries {
+          entry.line == at + 1 and is_written_on(kind, entry, line)
+        })
         or (any bad in result.bad_lines { bad.line == at + 1 })
     }
   }
@@ -97,7 +112,9 @@ fn is_ignored(line: [u8]) -> Bool {
 }
 
 fn read_entry(kind: Kind, line_number: Int, line: [u8], found: Record?) -> Entry {
-  claim if succeeds { result.line == line_number and is_written_on(result, line) }
+  claim if succeeds {
+    result.line == line_number and is_written_on(kind, result, line)
+  }
 
   if line.has(0) { fail Flaw.stray_byte("a zero byte") }
   if line.has('\r') { fail Flaw.stray_byte("a carriage return") }
@@ -112,20 +129,38 @@ fn read_entry(kind: Kind, line_number: Int, line: [u8], found: Record?) -> Entry
   name = read_name(fields[0])
   id = read_id(kind, fields[2])
   primary_gid: Id? = if kind is :user { read_id(:group, fields[3]) } else { none }
+  members: List<Text> = if kind is :group { read_members(fields[3]) } else { [] }
 
   record = found else fail Flaw.skipped_by_glibc
   if record.name != fields[0]
       or record.id != id
-      or record.primary_gid.map(gid => Int(gid)) != primary_gid {
+      or record.primary_gid.map(gid => Int(gid)) != primary_gid
+      or record.members != members.map(member => copy member.bytes) {
     fail Flaw.misread_by_glibc
   }
 
-  members = record.members.map(member => read_name(member))
   Entry { line: line_number, name, id, primary_gid, members }
 }
 
+fn read_members(field: [u8]) -> List<Text> {
+  claim if succeeds {
+    result.map(member => member.bytes) == names_among(field.parts(','))
+  }
+
+  parts = field.split(',').list()
+  var members = List<Text>()
+  for at, part in parts {
+    invariant members.map(member => member.bytes) == names_among(field.parts(',')[..at])
+
+    name = part.trim_start_chars(c_spaces)
+    if name.size > 0 { members.push(read_name(name)) }
+  }
+
+  members
+}
+
 fn read_id(kind: Kind, field: [u8]) -> Id {
-  claim if succeeds { result == value_of_digits(field, 10) }
+  claim if succeeds { field.parse_digits(10) == result }
 
   number = field.parse_digits(10) else fail Flaw.bad_id(kind, field.utf8_lossy())
   Id.of(number) else fail Flaw.bad_id(kind, field.utf8_lossy())

@@ -78,6 +78,13 @@ test "a good line is reported if glibc drops it, or reads it differently" {
   expect read(:user, "ann:x:7:8::/:\n").bad_lines == [BadLine { line: 1, flaw: :misread_by_glibc }]
 }
 
+test "a group is reported if glibc drops, adds or changes a member" {
+  members = each("ann", "ann bob eve", "ann eve", "").words().map(name => copy name.bytes)
+  Glibc.read_group.answer_next([Record { end: 16, name: copy "ops".bytes, id: 7, members }])
+  expect read(:group, "ops:x:7:ann,bob\n")
+    == AccountFile { entries: [], bad_lines: [BadLine { line: 1, flaw: :misread_by_glibc }] }
+}
+
 test "glibc agrees about every line that's well formed, whichever byte is damaged" {
   (kind, sample) = each((Kind.user, passwd), (Kind.group, group))
   for at in 0..sample.size {
