@@ -64,7 +64,29 @@ pub spec fn is_written_on(kind: Kind, entry: Entry, line: [u8]) -> Bool {
     }
 }
 
+spec fn is_from(kind: Kind, entry: Entry, lines: [List<u8>]) -> Bool {
+  1 <= entry.line <= lines.size
+    and not is_blank_or_comment(lines[entry.line - 1])
+    and is_written_on(kind, entry, lines[entry.line - 1])
+}
+
+// There's one entry for each line that isn't blank or a comment, and no other. No name is repeated.
+pub spec fn is_whole_file(kind: Kind, entries: [Entry], contents: [u8]) -> Bool {
+  opaque
+
+  lines = contents.parts('\n')
+  (every at, line in lines {
+    is_blank_or_comment(line) or any entry in entries { entry.line == at + 1 }
+  })
+    and (every entry in entries { is_from(kind, entry, lines) })
+    and entries.all_distinct(entry => entry.name)
+}
+
 pub fn read(kind: Kind, contents: [u8]) -> AccountFile {
+  claim if succeeds and result.bad_lines.is_empty() {
+    is_whole_file(kind, result.entries, contents)
+  }
+
   // No line vanishes, whatever the C code returns.
   claim if succeeds {
     every at, line in contents.parts('\n') {
@@ -86,6 +108,10 @@ pub fn read(kind: Kind, contents: [u8]) -> AccountFile {
   var entries = List<Entry>(), bad_lines = List<BadLine>()
   var first_lines = Map<Text, Int>(), end = 0
   for at, line in lines {
+    invariant every entry in entries { is_from(kind, entry, contents.parts('\n')) }
+    invariant every entry in entries { first_lines.has(entry.name) }
+    invariant entries.all_distinct(entry => entry.name)
+
     end = min(end + line.size + 1, contents.size)  // The last line may have no newline.
     if is_ignored(line) { continue }
     entry = read_entry(kind, at + 1, line, records_by_end.get(end)) catch flaw {
@@ -105,7 +131,7 @@ pub fn read(kind: Kind, contents: [u8]) -> AccountFile {
 }
 
 fn is_ignored(line: [u8]) -> Bool {
-  claim if result { is_blank_or_comment(line) }
+  claim result == is_blank_or_comment(line)
 
   first = line.find_where(byte => not byte.is_space()) else return true
   line[first] == '#'

@@ -92,6 +92,25 @@ test "bad lines in all the files are reported together" with scenarios {
   })
 }
 
+test "one bad line in any of the four files is enough to stop the run" with scenarios {
+  (server, file, good, fields) = each(
+    ("a", "passwd", "ann:x:1000:50::/:\nbob:x:1001:50::/:", 7),
+    ("a", "group", "staff:x:50:\n", 4),
+    ("b", "passwd", "ann:x:1000:60::/:\nbob:x:1001:60::/:", 7),
+    ("b", "group", "staff:x:60:\n", 4),
+  )
+  with_servers(() => {
+    write_file("in/{server}/{file}", good)
+    expect run_command("in").exit_code == 0
+
+    write_file("in/{server}/{file}", "{good}\neve")
+    expect run_command("in") == refused([
+      "{server}/{file}:3: expected {fields} fields between colons, but found 1",
+      "renumber: no plan, because of 1 problem",
+    ])
+  })
+}
+
 test "a primary group has to be in the same server's group file" with scenarios {
   with_servers(() => {
     write_file("in/b/passwd", "bob:x:1000:60::/:\nann:x:1001:50::/:\n")

@@ -1,6 +1,6 @@
 // All that the administrator's folder says, once every line of it has been checked.
 import io
-import ./account_file { Entry }
+import ./account_file { Entry, is_whole_file }
 import ./ids { Account, Kind, Server, refuse_if_any }
 import ./merge_file { Instruction }
 
@@ -21,8 +21,26 @@ pub fn Machine.entries(self, kind: Kind) -> [Entry] {
   }
 }
 
+fn account_path(folder: Path, server_name: Str, kind: Kind) -> Path {
+  "{folder}/{server_name}/{kind.file_name}"
+}
+
+spec fn was_read(folder: Path, server_name: Str, kind: Kind, entries: [Entry]) -> Bool {
+  any io.read(path, _) returned contents {
+    path == account_path(folder, server_name, kind) and is_whole_file(kind, entries, contents)
+  }
+}
+
 // Reports the bad lines of all four account files together.
 pub fn load(folder: Path) -> Merge {
+  // The accounts are all the lines of the four files, so a bad line stops the run.
+  claim if succeeds {
+    every machine in result.machines {
+      was_read(folder, machine.name, :user, machine.users)
+        and was_read(folder, machine.name, :group, machine.groups)
+    }
+  }
+
   wishes = merge_file.parse(io.read_text("{folder}/merge.txt"))
   var reasons = List<Text>()
   first = load_machine(folder, wishes.server_names[0], edit reasons)
@@ -47,7 +65,11 @@ fn load_entries(
   kind: Kind,
   edit reasons: List<Text>,
 ) -> List<Entry> {
-  file = account_file.read(kind, io.read("{folder}/{server_name}/{kind.file_name}"))
+  claim if succeeds and reasons.is_empty() {
+    (old reasons).is_empty() and was_read(folder, server_name, kind, result)
+  }
+
+  file = account_file.read(kind, io.read(account_path(folder, server_name, kind)))
   for bad in file.bad_lines {
     reasons.push("{server_name}/{kind.file_name}:{bad.line}: {bad.flaw.explanation()}")
   }
