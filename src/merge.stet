@@ -21,6 +21,8 @@ pub fn Machine.entries(self, kind: Kind) -> [Entry] {
   }
 }
 
+fn merge_path(folder: Path) -> Path { "{folder}/merge.txt" }
+
 fn account_path(folder: Path, server_name: Str, kind: Kind) -> Path {
   "{folder}/{server_name}/{kind.file_name}"
 }
@@ -41,7 +43,19 @@ pub fn load(folder: Path) -> Merge {
     }
   }
 
-  wishes = merge_file.parse(io.read_text("{folder}/merge.txt"))
+  // The servers and the instructions are those of merge.txt.
+  claim if succeeds {
+    any io.read_text(path, _) returned text {
+      path == merge_path(folder)
+        and merge_file.says(
+          text,
+          [result.machines[0].name, result.machines[1].name],
+          result.instructions,
+        )
+    }
+  }
+
+  wishes = merge_file.parse(io.read_text(merge_path(folder)))
   var reasons = List<Text>()
   first = load_machine(folder, wishes.server_names[0], edit reasons)
   second = load_machine(folder, wishes.server_names[1], edit reasons)

@@ -11,23 +11,110 @@ data Mistake { message: Text }
 
 pub fn at_line(line: Int, message: Str) -> Text { "merge.txt:{line}: {message}" }
 
+spec fn words_on(line: [u8]) -> List<List<u8>> {
+  opaque
+
+  words = line.word_list()
+  words[..words.find_where(word => word.starts_with("#")) else words.size]
+}
+
+spec fn joins_namesakes(instruction: Instruction, name: [u8]) -> Bool {
+  instruction.verb is :same
+    and instruction.accounts is [a, b]
+    and a.server is :first
+    and a.name.bytes == name
+    and b.server is :second
+    and b.name.bytes == name
+}
+
+spec fn spells(word: [u8], account: AccountName, server_names: [Text; 2]) -> Bool {
+  word == server_names[Int(account.server)].bytes + [':'] + account.name.bytes
+}
+
+// A line with these words asks for this instruction.
+spec fn asks_for(words: [List<u8>], instruction: Instruction, server_names: [Text; 2]) -> Bool {
+  opaque
+
+  words.size > 2
+    and match instruction.kind {
+      :user => words[1] == "user" or words[1] == "users"
+      :group => words[1] == "group" or words[1] == "groups"
+    }
+    and if words[0] == "common" {
+      any name in words[2..] { joins_namesakes(instruction, name) }
+    } else {
+      words[0] == instruction.verb.name.bytes
+        and instruction.accounts.size == words.size - 2
+        and every at, account in instruction.accounts {
+          spells(words[at + 2], account, server_names)
+        }
+    }
+}
+
+// The line has an instruction, and a `common` line has one for each name.
+spec fn is_covered(line: Int, words: [List<u8>], instructions: [Instruction]) -> Bool {
+  (any instruction in instructions { instruction.line == line }) and every at in 2..words.size {
+    if words[0] == "common" {
+      any instruction in instructions {
+        instruction.line == line and joins_namesakes(instruction, words[at])
+      }
+    }
+  }
+}
+
+spec fn names_servers(words: [List<u8>], server_names: [Text; 2]) -> Bool {
+  words.size == 3
+    and words[0] == "servers"
+    and words[1] == server_names[0].bytes
+    and words[2] == server_names[1].bytes
+}
+
+// The text names these servers, and asks for these instructions and no others.
+pub spec fn says(text: Str, server_names: [Text; 2], instructions: [Instruction]) -> Bool {
+  opaque
+
+  lines = text.lines()
+  server_names[0] != server_names[1]
+    and (any line in lines { names_servers(words_on(line), server_names) })
+    and (every at, line in lines {
+      words = words_on(line)
+      words.size == 0
+        or names_servers(words, server_names)
+        or is_covered(at + 1, words, instructions)
+    })
+    and (every instruction in instructions {
+      1 <= instruction.line <= lines.size
+        and asks_for(words_on(lines[instruction.line - 1]), instruction, server_names)
+    })
+}
+
 // Reports every line that's wrong, once the servers are known.
 pub fn parse(text: Str) -> MergeFile {
-  var lines = List<(Int, List<Str>)>()
-  for at, line in text.lines() {
-    words = words_before_comment(line)
-    if not words.is_empty() { lines.push((at + 1, words)) }
-  }
+  claim if succeeds { says(text, result.server_names, result.instructions) }
 
-  (first_line, first_words) = lines.first() else (1, [])
-  server_names = parse_servers(first_words) catch mistake {
-    fail Refusal { reasons: [at_line(first_line, mistake.message)] }
+  lines = text.lines()
+  first = lines.find_where(line => not words_before_comment(line).is_empty()) else 0
+  server_names = parse_servers(words_before_comment(lines.get(first) else "")) catch mistake {
+    fail Refusal { reasons: [at_line(first + 1, mistake.message)] }
   }
 
   var instructions = List<Instruction>(), reasons = List<Text>()
-  for (line, words) in lines[1..] {
-    instructions.append(parse_line(line, words, server_names)) catch mistake {
-      reasons.push(at_line(line, mistake.message))
+  for at in first + 1..lines.size {
+    invariant every instruction in instructions {
+      1 <= instruction.line <= lines.size
+        and asks_for(words_on(lines[instruction.line - 1]), instruction, server_names)
+    }
+
+    invariant every done in first + 1..at {
+      if reasons.is_empty() and words_on(lines[done]).size > 0 {
+        is_covered(done + 1, words_on(lines[done]), instructions)
+      }
+    }
+
+    words = words_before_comment(lines[at])
+    if words.is_empty() { continue }
+    instructions.append(parse_line(at + 1, words, server_names)) catch mistake {
+      reasons.push(at_line(at + 1, mistake.message))
     }
   }
 
@@ -36,12 +123,16 @@ pub fn parse(text: Str) -> MergeFile {
 }
 
 fn words_before_comment(line: Str) -> List<Str> {
+  claim result == words_on(line)
+
   var words = line.words().list()
   if words.find_where(word => word.starts_with("#")) is some(comment) { words.truncate(comment) }
   words
 }
 
 fn parse_servers(words: [Str]) -> [Text; 2] {
+  claim if succeeds { names_servers(words, result) and result[0] != result[1] }
+
   ["servers", first, second] = words else fail Mistake {
     message: "begin with the two servers' names, as in: servers atlas borealis",
   }
@@ -62,6 +153,13 @@ fn is_host_name(name: Str) -> Bool {
 }
 
 fn parse_line(line: Int, words: [Str], server_names: [Text; 2]) -> List<Instruction> {
+  claim if succeeds { is_covered(line, words, result) }
+  claim if succeeds {
+    every instruction in result {
+      instruction.line == line and asks_for(words, instruction, server_names)
+    }
+  }
+
   [keyword, noun, _, ..] = words else fail Mistake { message: expected_instruction }
   kind = Kind.from_name(noun.trim_suffix("s")) else fail Mistake { message: expected_instruction }
   names = words[2..]
@@ -80,6 +178,10 @@ const expected_instruction =
   "expected same, common or pin, then user or group, and then the accounts"
 
 fn same_on_both(line: Int, kind: Kind, name: Str) -> Instruction {
+  claim if succeeds {
+    result.line == line and result.kind == kind and joins_namesakes(result, name)
+  }
+
   if name.has(':') {
     fail Mistake { message: "\"common\" takes plain names, with no server" }
   }
@@ -89,6 +191,8 @@ fn same_on_both(line: Int, kind: Kind, name: Str) -> Instruction {
 }
 
 fn parse_account(word: Str, server_names: [Text; 2]) -> AccountName {
+  claim if succeeds { spells(word, result, server_names) }
+
   (prefix, rest) = word.cut(':')
   for server in Server.all {
     if prefix == server_names[Int(server)] and rest is some(name) and not name.is_empty() {
