@@ -16,6 +16,15 @@ data Options { folder: cli.File }
 
 Options is cli.Cli { folder as "FOLDER" }
 
+// The only plan that's printed is one for all that was loaded from the folder.
+claim before report.render(loaded, made) { merge.load returned loaded and made.is_for(loaded) }
+
+claim before io.write_stdout(printed) {
+  any report.render returned text { text.bytes == printed }
+}
+
+claim never uses Stdout except [io.write_stdout, cli.read, cli.report]
+
 fn plan_for(folder: Path) -> Text {
   loaded = merge.load(folder)
   report.render(loaded, plan.for_merge(loaded))

@@ -4,7 +4,7 @@ import ./ids { Account, Kind, Server, refuse_if_any }
 import ./merge { Merge }
 import ./numbering
 import ./ordering
-import ./roster { Roster }
+import ./roster { Roster, is_roster_of }
 import ./safety { SafePlan }
 
 pub data Plan { users: SafePlan, groups: SafePlan }
@@ -16,7 +16,14 @@ pub fn Plan.of(self, kind: Kind) -> read SafePlan {
   }
 }
 
+// What was rehearsed is every account of this merge, with its people and its pins.
+pub spec fn Plan.is_for(self, merge: Merge) -> Bool {
+  is_roster_of(@users.accounts, merge, :user) and is_roster_of(@groups.accounts, merge, :group)
+}
+
 pub fn for_merge(merge: Merge) -> Plan {
+  claim if succeeds { result.is_for(merge) }
+
   var reasons = List<Text>()
   users = Roster.new(merge, :user, edit reasons)
   groups = Roster.new(merge, :group, edit reasons)
