@@ -6,6 +6,7 @@ import glue
 import io
 import printf
 import ./ids { Refusal }
+import ./membership
 import ./merge
 import ./plan
 import ./report
@@ -25,9 +26,14 @@ claim before io.write_stdout(printed) {
 
 claim never uses Stdout except [io.write_stdout, cli.read, cli.report]
 
+// With that plan, everyone ends up in the groups they started in, and in no others.
+claim before report.render(loaded, made) { membership.is_kept(loaded, made) }
+
 fn plan_for(folder: Path) -> Text {
   loaded = merge.load(folder)
-  report.render(loaded, plan.for_merge(loaded))
+  made = plan.for_merge(loaded)
+  proof membership.everyone_keeps_their_groups(loaded, made)
+  report.render(loaded, made)
 }
 
 fn refuse(refusal: Refusal) -> u8 {

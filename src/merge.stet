@@ -21,6 +21,14 @@ pub fn Machine.entries(self, kind: Kind) -> [Entry] {
   }
 }
 
+pub spec fn Machine.has_primary_groups(self) -> Bool {
+  every user in @users {
+    if user.primary_gid is some(gid) {
+      any group in @groups { group.id == gid }
+    }
+  }
+}
+
 fn merge_path(folder: Path) -> Path { "{folder}/merge.txt" }
 
 fn account_path(folder: Path, server_name: Str, kind: Kind) -> Path {
@@ -53,6 +61,10 @@ pub fn load(folder: Path) -> Merge {
           result.instructions,
         )
     }
+  }
+
+  claim if succeeds {
+    every machine in result.machines { machine.has_primary_groups() }
   }
 
   wishes = merge_file.parse(io.read_text(merge_path(folder)))
@@ -93,6 +105,8 @@ fn load_entries(
 
 // Such a user would end up in whichever group came to have that number.
 fn missing_primary_groups(machine: Machine) -> List<Text> {
+  claim result.is_empty() == machine.has_primary_groups()
+
   gids = Set.of(machine.groups.map(group => group.id))
   var reasons = List<Text>()
   for user in machine.users {

@@ -2,14 +2,18 @@
 // nothing can be printed that hasn't been rehearsed here.
 import ./ids { Account, Id, Server, Step }
 
-// The ID that an account has once the first `done` steps have been taken.
-pub spec fn id_after(account: Account, steps: [Step], done: Int) -> Int {
+// What a server's number has become once the first `done` steps have been taken.
+pub spec fn number_after(server: Server, id: Int, steps: [Step], done: Int) -> Int {
   decreases done
 
-  if done <= 0 or done > steps.size { return account.id }
-  before = id_after(account, steps, done - 1)
+  if done <= 0 or done > steps.size { return id }
+  before = number_after(server, id, steps, done - 1)
   step = steps[done - 1]
-  if step.server == account.server and step.from == before { step.to } else { before }
+  if step.server == server and step.from == before { step.to } else { before }
+}
+
+pub spec fn id_after(account: Account, steps: [Step], done: Int) -> Int {
+  number_after(account.server, account.id, steps, done)
 }
 
 // Two accounts on a server share an ID at this point exactly if they did at the start.

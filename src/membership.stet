@@ -1,0 +1,87 @@
+// States and proves that everyone ends up in the groups they started in. Nothing here runs.
+//
+// A group's step is taken to do what groupmod does: its primary members follow it to the new
+// number, and its list of names stays as it is. test/real_tools.sh tries that on the real one.
+import ./account_file { Entry }
+import ./ids { Account, Server, Step }
+import ./merge { Machine, Merge }
+import ./plan { Plan }
+import ./roster { lists_everyone, stands_for }
+import ./safety { SafePlan, id_after, number_after }
+
+// Logging in gives the user this GID, once the first `done` of the groups' steps have been taken.
+spec fn has_gid(
+  user: Entry,
+  gid: Int,
+  groups: [Entry],
+  server: Server,
+  steps: [Step],
+  done: Int,
+) -> Bool {
+  (user.primary_gid is some(primary) and number_after(server, primary, steps, done) == gid)
+    or any group in groups {
+      group.members.has(user.name) and number_after(server, group.id, steps, done) == gid
+    }
+}
+
+spec fn started_with(user: Entry, gid: Int, groups: [Entry]) -> Bool {
+  user.primary_gid == gid
+    or any group in groups { group.members.has(user.name) and group.id == gid }
+}
+
+// After any number of steps, each user is in just those of the server's groups that they started
+// in.
+pub spec fn keeps_groups(machine: Machine, server: Server, plan: SafePlan) -> Bool {
+  every done in 0..=plan.steps.size {
+    every user in machine.users {
+      every group in machine.groups {
+        gid = number_after(server, group.id, plan.steps, done)
+        has_gid(user, gid, machine.groups, server, plan.steps, done)
+          == started_with(user, group.id, machine.groups)
+      }
+    }
+  }
+}
+
+// At the end, a user has the number of either server's group just if they started in that group, or
+// in one that merge.txt makes the same.
+pub spec fn joins_only_same_groups(machine: Machine, server: Server, plan: SafePlan) -> Bool {
+  end = plan.steps.size
+  every user in machine.users {
+    every group in plan.accounts {
+      has_gid(user, id_after(group, plan.steps, end), machine.groups, server, plan.steps, end)
+        == any own in plan.accounts {
+          own.server == server
+            and own.owner == group.owner
+            and started_with(user, own.id, machine.groups)
+        }
+    }
+  }
+}
+
+pub spec fn is_kept(merge: Merge, plan: Plan) -> Bool {
+  every server: Server {
+    keeps_groups(merge.machine(server), server, plan.groups)
+      and joins_only_same_groups(merge.machine(server), server, plan.groups)
+  }
+}
+
+pub proof fn everyone_keeps_their_groups(merge: Merge, plan: Plan) {
+  require plan.is_for(merge), every machine in merge.machines { machine.has_primary_groups() }
+  claim is_kept(merge, plan)
+
+  prove lists_everyone(plan.groups.accounts, merge, :group)
+
+  on_one_server(merge.machines[0], :first, plan.groups)
+  on_one_server(merge.machines[1], :second, plan.groups)
+}
+
+proof fn on_one_server(machine: Machine, server: Server, plan: SafePlan) {
+  require machine.has_primary_groups()
+  require every group in machine.groups {
+    any account in plan.accounts { stands_for(account, server, group) }
+  }
+
+  claim keeps_groups(machine, server, plan)
+  claim joins_only_same_groups(machine, server, plan)
+}
