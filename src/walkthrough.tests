@@ -5,8 +5,15 @@ import random
 import server/scenarios { run_command, write_file }
 import ./main
 
-// `who` is the person, or the group, that the account belongs to.
-data Row { server: Text, is_group: Bool, name: Text, who: Int, id: Int, is_pinned: Bool }
+data Row {
+  server: Text,
+  is_group: Bool,
+  name: Text,
+  who: Int,  // the person, or the group, that the account belongs to
+  id: Int,
+  is_pinned: Bool = false,
+  members: List<Text> = [],
+}
 
 data World {
   rows: List<Row> = [],
@@ -19,44 +26,88 @@ fn Row.is_beside(self, other: Row) -> Bool {
   @server == other.server and @is_group == other.is_group
 }
 
-// Six owners compete for six numbers. Some are missing from a server, and some have two names.
-fn made_up_rows(edit rng: random.Rng, server: Str, is_group: Bool) -> List<Row> {
-  var numbers = [998, 999, 1000, 1001, 1002, 1003], rows = List<Row>()
+fn noun(is_group: Bool) -> Str {
+  if is_group { "group" } else { "user" }
+}
+
+// These are on both sides of each limit in NOTES.md.
+const number_pools: List<[Int; 6]> = [
+  [998, 999, 1000, 1001, 1002, 1003],
+  [0, 1, 99, 100, 999, 1000],
+  [0, 1000, 59_997, 59_998, 60_000, 65_534],
+  [59_999, 60_000, 65_533, 65_534, 65_535, 65_536],
+  [0, 59_999, 65_537, 2_147_483_648, 4_294_967_293, 4_294_967_294],
+]
+
+// Six owners compete for six numbers. Some are missing from a server, and some have two names. On
+// b, some are strangers, who may have the name of someone on a.
+fn made_up_rows(edit rng: random.Rng, server: Str, is_group: Bool, pool: [Int]) -> List<Row> {
+  var numbers = copy pool, rows = List<Row>()
   rng.shuffle(edit numbers)
-  for who, id in numbers {
-    if who > 0 and rng.below(6) == 0 { continue }
-    row = Row { server, is_group, name: "{server}{who}", who, id, is_pinned: rng.below(12) == 0 }
-    rows.push(row)
-    if rng.below(8) == 0 {
-      rows.push(Row { ..row, name: "alias{who}", is_pinned: false })
+  for at, id in pool {
+    // Root and nobody are usually the same on both servers, or few worlds would have a plan.
+    if id is 0 | 65_534 and rng.below(8) > 0 and numbers.find(id) is some(found) {
+      numbers.swap(at, found)
     }
   }
 
+  for at, id in numbers {
+    if at > 0 and rng.below(6) == 0 { continue }
+    who = if server == "b" and rng.below(10) == 0 { at + 6 } else { at }
+    name = if rng.below(2) == 0 { "{server}{at}" } else { "n{at}" }
+    row = Row { server, is_group, name, who, id, is_pinned: id is 0 | 65_534 }
+    rows.push(row)
+    if rng.below(8) == 0 { rows.push(Row { ..row, name: "alias{at}" }) }
+  }
+
+  rng.shuffle(edit rows)
   rows
 }
 
-fn made_up_world(seed: u64) -> World {
+fn made_up_world(seed: u64, pool: [Int]) -> World {
   var rng = random.new(seed), world = World {}
   for server in ["a", "b"] {
-    for is_group in [false, true] { world.rows.append(made_up_rows(edit rng, server, is_group)) }
+    for is_group in [false, true] {
+      world.rows.append(made_up_rows(edit rng, server, is_group, pool))
+    }
   }
 
   world.file_ids = world.rows.map(row => row.id)
-  for at, row in world.rows {
-    noun = if row.is_group { "group" } else { "user" }
-    if row.is_pinned { world.merge_text.add("pin {noun} {row.server}:{row.name}\n") }
-    if world.rows[..at].last_where(other => other.is_group == row.is_group and other.who == row.who)
-        is some(same) {
-      world.merge_text.add("same {noun} {same.server}:{same.name} {row.server}:{row.name}\n")
-    }
-
-    if not row.is_group {
-      groups = world.rows.filter(group => group.is_group and group.server == row.server)
-      world.primary_gids[at] = groups[rng.below(groups.size)].id
-    }
+  for at in 0..world.rows.size {
+    world.add_instructions(edit rng, at)
+    world.add_memberships(edit rng, at)
   }
 
   world
+}
+
+fn World.add_instructions(edit self, edit rng: random.Rng, at: Size) {
+  row = copy @rows[at]
+  if rng.below(12) == 0 {
+    @rows[at].is_pinned = true
+    word = if rng.below(2) == 0 { "{row.id}" } else { "{row.name}" }
+    @merge_text.add("pin {noun(row.is_group)} {row.server}:{word}\n")
+  }
+
+  same = @rows[..at].last_where(other => other.is_group == row.is_group and other.who == row.who)
+    else return
+  if same.name == row.name {
+    @merge_text.add("common {noun(row.is_group)}s {row.name}\n")
+  } else {
+    @merge_text.add("same {noun(row.is_group)} {same.server}:{same.name} {row.server}:{row.name}\n")
+  }
+}
+
+fn World.add_memberships(edit self, edit rng: random.Rng, at: Size) {
+  row = copy @rows[at]
+  others = @rows.filter(other => other.server == row.server and other.is_group != row.is_group)
+  if row.is_group {
+    for user in others {
+      if rng.below(3) == 0 { @rows[at].members.push(user.name) }
+    }
+  } else {
+    @primary_gids[at] = others[rng.below(others.size)].id
+  }
 }
 
 fn World.write_files(self) {
@@ -66,7 +117,7 @@ fn World.write_files(self) {
     for at, row in @rows {
       if row.server != server { continue }
       if row.is_group {
-        group.add("{row.name}:x:{row.id}:\n")
+        group.add("{row.name}:x:{row.id}:{row.members.join(",")}\n")
       } else {
         passwd.add("{row.name}:x:{row.id}:{@primary_gids[at]}::/:\n")
       }
@@ -100,23 +151,33 @@ fn World.hand_over_files(edit self, from: Int, to: Size) {
   }
 }
 
+// Any other command, such as a chown of what's found by -gid, fails the test.
 fn World.run(edit self, server: Str, command: [Str]) {
   match command {
-    ["find", _, "-xdev", _, from, "-exec", tool, "-h", name, "\{}", "+"] =>
-      @hand_over_files(number(from), @position(server, tool == "chgrp", name))
-    [tool, _, id, "-o", name] =>
-      @renumber(@position(server, tool == "groupmod", name), number(id), true)
-    [tool, _, id, name] => @renumber(@position(server, tool == "groupmod", name), number(id), false)
-    else => panic("an unknown command")
+    ["find", "$\{DISKS:?}", "-xdev", "-uid", from, "-exec", "chown", "-h", name, "\{}", "+"] =>
+      @hand_over_files(number(from), @position(server, false, name))
+    ["find", "$\{DISKS:?}", "-xdev", "-gid", from, "-exec", "chgrp", "-h", name, "\{}", "+"] =>
+      @hand_over_files(number(from), @position(server, true, name))
+    ["usermod", "-u", id, name] => @renumber(@position(server, false, name), number(id), false)
+    ["usermod", "-u", id, "-o", name] => @renumber(@position(server, false, name), number(id), true)
+    ["groupmod", "-g", id, name] => @renumber(@position(server, true, name), number(id), false)
+    ["groupmod", "-g", id, "-o", name] => @renumber(@position(server, true, name), number(id), true)
+    else => panic("an unknown command: {command.join(" ")}")
   }
 }
 
-fn World.groups_of(self, user: Size) -> List<Text> {
-  @rows
-    .filter(
-      row => row.is_group and row.server == @rows[user].server and row.id == @primary_gids[user]
-    )
-    .map(row => row.name)
+// The GIDs that logging in gives a user: the primary one, and that of each group that lists them.
+fn World.gids_of(self, user: Size) -> List<Int> {
+  listing =
+    @rows.filter(row => row.server == @rows[user].server and row.members.has(@rows[user].name))
+  listing.map(group => group.id) + [@primary_gids[user]]
+}
+
+// The groups on these servers that those GIDs let the user into.
+fn World.groups_of(self, user: Size, servers: [Str]) -> Set<Int> {
+  gids = @gids_of(user)
+  groups = @rows.filter(row => row.is_group and gids.has(row.id) and servers.has(row.server))
+  Set.of(groups.map(group => group.who))
 }
 
 fn expect_safe_to_stop(start: World, now: World) {
@@ -127,7 +188,7 @@ fn expect_safe_to_stop(start: World, now: World) {
     }
 
     if not row.is_group {
-      expect now.groups_of(at).all(name => start.groups_of(at).has(name))
+      expect now.groups_of(at, [row.server]) == start.groups_of(at, [row.server])
     }
   }
 }
@@ -138,7 +199,9 @@ fn expect_finished(start: World, now: World) {
     expect now.rows.all(
       other => other.is_group != row.is_group or (other.id == row.id) == (other.who == row.who)
     )
-    if not row.is_group { expect now.groups_of(at) == start.groups_of(at) }
+    if not row.is_group {
+      expect now.groups_of(at, ["a", "b"]) == start.groups_of(at, [row.server])
+    }
   }
 }
 
@@ -161,10 +224,11 @@ fn World.has_conflicting_pins(self) -> Bool {
 }
 
 test "every rule holds after every printed command" with scenarios {
+  pool = each(number_pools)
   var refusals = 0, plans_with_spares = 0
   scenarios.run(main.main, autostart: false, () => {
     for seed in 0..200 {
-      world = made_up_world(u64(seed))
+      world = made_up_world(u64(seed), pool)
       world.write_files()
       result = run_command("in")
       if world.has_conflicting_pins() {
