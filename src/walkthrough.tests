@@ -1,6 +1,6 @@
 // Makes up servers, runs the program on their files, and follows the printed commands one at a time
-// on a model. The model knows only the files and the plan's text, and shares no code with the
-// planner.
+// on a model. The rest of the plan's text has to say what those commands do. The model knows only
+// the files and that text, and shares no code with the planner.
 import random
 import server/scenarios { run_command, write_file }
 import ./main
@@ -205,17 +205,142 @@ fn expect_finished(start: World, now: World) {
   }
 }
 
-fn follow(start: World, plan: Str) {
-  var now = start, server = ""
-  for line in plan.lines() {
-    if line.strip_prefix("Steps on ") is some(name) { server = name }
-    if server != "" and line.starts_with("       ") {
-      now.run(server, line.words().list())
-      expect_safe_to_stop(start, now)
+// The lines below a title, up to the next blank one.
+fn section(plan: Str, title: Str) -> List<Text> {
+  found = plan.split_text("\n\n").filter(part => part.starts_with("{title}\n"))
+  found.flat_map(part => part.lines()[1..].map(line => "{line}"))
+}
+
+// What the commands below one heading did.
+data Move { heading: Text, server: Text, is_group: Bool, names: List<Text>, from: Int, to: Int }
+
+fn World.take_step(edit self, start: World, server: Str, heading: Str, commands: [Text]) -> Move {
+  before = copy @rows
+  for command in commands {
+    @run(server, command.words().list())
+    expect_safe_to_stop(start, self)
+  }
+
+  expect @file_ids == @rows.map(row => row.id)
+  moved = List.filled_by(before.size, at => at).filter(at => before[at].id != @rows[at].id)
+  first = moved.first() else panic("{heading} moves nobody")
+  row = before[first]
+  expect moved.all(
+    at => before[at].is_beside(row) and before[at].id == row.id and @rows[at].id == @rows[first].id
+  )
+  names = moved.map(at => before[at].name)
+  Move { heading, server, is_group: row.is_group, names, from: row.id, to: @rows[first].id }
+}
+
+fn World.take_steps(edit self, start: World, server: Str, lines: [Text]) -> List<Move> {
+  var moves = List<Move>(), at = 0
+  while at < lines.size {
+    rest = lines[at + 1..]
+    count = rest.find_where(line => not line.starts_with("       ")) else rest.size
+    moves.push(@take_step(start, server, lines[at], rest[..count]))
+    at += 1 + count
+  }
+
+  moves
+}
+
+fn expect_headings(moves: [Move]) {
+  for at, move in moves {
+    var heading =
+      "  {at + 1}. Move {noun(move.is_group)} {move.names.join(", ")} from {move.from} to {move.to}"
+    later = moves[at + 1..]
+    if later.find_where(other => other.is_group == move.is_group and other.names == move.names)
+        is some(back) {
+      heading.add(", a spare, until step {at + back + 2}")
+
+      // A spare is only for a cycle, in which each move takes the number that the last one left.
+      expect back > 0 and later[back].to != move.from
+      for step in at..=at + back { expect moves[step + 1].to == moves[step].from }
+    }
+
+    expect move.heading == heading
+  }
+}
+
+fn summary_line(start: World, server: Str, moves: [Move]) -> Text {
+  counts = [false, true].map(is_group => {
+    moved = Set.of(moves.filter(move => move.is_group == is_group).flat_map(move => move.names))
+    total = start.rows.count(row => row.server == server and row.is_group == is_group)
+    "{moved.size} of {total.with_noun(noun(is_group))}"
+  })
+
+  "  {server}: move {counts[0]} and {counts[1]}, in {moves.size.with_noun("step")}"
+}
+
+// The table of final numbers, with single spaces between its columns.
+fn table_lines(start: World, end: World, is_group: Bool) -> List<Text> {
+  var rows_by_final_id = Map<Int, List<Row>>()
+  for at, row in start.rows {
+    if row.is_group == is_group {
+      rows_by_final_id.get_or_insert(end.rows[at].id, []).push(row)
     }
   }
 
+  var lines: List<Text> = [if is_group { "GID a b" } else { "UID a b" }]
+  for id in rows_by_final_id.keys().sorted() {
+    cells =
+      ["a", "b"].map(server => cell(rows_by_final_id[id].filter(row => row.server == server), id))
+    lines.push("{id} {cells.join(" ")}")
+  }
+
+  lines
+}
+
+fn cell(rows: [Row], final_id: Int) -> Text {
+  if rows.is_empty() { return "-" }
+  var text = rows.map(row => row.name).join(", ")
+  if rows.any(row => row.is_pinned) { text.add(" (pinned)") }
+  if rows[0].id != final_id { text.add(" (from {rows[0].id})") }
+  text
+}
+
+// The numbers that nobody started with, and the spare, are those that NOTES.md gives.
+fn expect_new_numbers(start: World, end: World, moves: [Move], is_group: Bool) {
+  used = start.rows.filter(row => row.is_group == is_group).map(row => row.id)
+  var system = Set<Int>(), regular = Set<Int>(), seen = Set<Int>()
+  for at, row in start.rows {
+    if row.is_group != is_group or used.has(end.rows[at].id) or seen.has(row.who) { continue }
+    seen.add(row.who)
+    if row.id < 1000 { system.add(end.rows[at].id) } else { regular.add(end.rows[at].id) }
+  }
+
+  free_system = List.filled_by(900, n => 999 - n).filter(id => not used.has(id))
+  expect system == Set.of(free_system[..system.size])
+
+  var free = List<Int>(), next = used.filter(id => 1000 <= id <= 59_999).max() else 999
+  while free.size <= regular.size {
+    next = if next == 59_999 { 65_536 } else { next + 1 }
+    if not used.has(next) { free.push(next) }
+  }
+
+  expect regular == Set.of(free[..regular.size])
+  for move in moves.filter(move => move.is_group == is_group) {
+    expect move.heading.contains("a spare") == (move.to == free[regular.size])
+  }
+}
+
+fn follow(start: World, plan: Str) {
+  var now = copy start, summary = List<Text>(), all_moves = List<Move>()
+  for server in ["a", "b"] {
+    lines = section(plan, "Steps on {server}")
+    moves = now.take_steps(start, server, lines.filter(line => line != "  There are none."))
+    expect_headings(moves)
+    summary.push(summary_line(start, server, moves))
+    all_moves.append(moves)
+  }
+
   expect_finished(start, now)
+  expect section(plan, "Renumbering plan for a and b") == summary
+  for is_group in [false, true] {
+    printed = section(plan, "Final numbers for {noun(is_group)}s")
+    expect printed.map(line => line.words().list().join(" ")) == table_lines(start, now, is_group)
+    expect_new_numbers(start, now, all_moves, is_group)
+  }
 }
 
 fn World.has_conflicting_pins(self) -> Bool {
@@ -223,7 +348,7 @@ fn World.has_conflicting_pins(self) -> Bool {
   pinned.any(x => pinned.any(y => x.is_group == y.is_group and (x.id == y.id) != (x.who == y.who)))
 }
 
-test "every rule holds after every printed command" with scenarios {
+test "every rule holds after every printed command, and the plan says what they do" with scenarios {
   pool = each(number_pools)
   var refusals = 0, plans_with_spares = 0
   scenarios.run(main.main, autostart: false, () => {
