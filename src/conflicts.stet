@@ -1,9 +1,17 @@
 // Explains what makes a roster impossible to plan. If there's nothing, there's always a plan.
-import ./ids { Account, Id, Kind, Server }
+import ./ids { Account, Id, Kind, Server, are_at_odds, is_free_of_conflicts }
 import ./merge { Merge }
 import ./roster { Roster }
+import ./safety { SafePlan }
+
+// Nobody is refused without need: accounts that conflict have no safe plan, however it's found.
+pub proof fn conflicts_rule_out_every_plan(plan: SafePlan) {
+  claim is_free_of_conflicts(plan.accounts)
+}
 
 pub fn explain(merge: Merge, roster: Roster) -> List<Text> {
+  claim result.is_empty() == is_free_of_conflicts(roster.accounts)
+
   kind = roster.kind
   parties = List.filled_by(roster.accounts.size, at => party_at(merge, roster, at))
   on_one_server = Server.all.flat_map(server => {
@@ -27,9 +35,36 @@ type Clash = two_owners(Size, Size) | two_numbers(Size, Size)
 // Compares each included account with the first that has its number, and the first that has its
 // owner.
 fn clashes_among(roster: Roster, is_included: fn(Account) -> Bool) -> List<Clash> {
+  claim result.is_empty() == every a in roster.accounts {
+    every b in roster.accounts {
+      if is_included(a) and is_included(b) { not are_at_odds(a, b) }
+    }
+  }
+
   var first_with_id = Map<Id, Size>(), first_with_owner = Map<Size, Size>()
   var clashes = List<Clash>()
+  spec accounts = roster.accounts
   for at, account in roster.accounts {
+    invariant every id, first in first_with_id {
+      first < at and is_included(accounts[first]) and accounts[first].id == id
+    }
+
+    invariant every owner, first in first_with_owner {
+      first < at and is_included(accounts[first]) and accounts[first].owner == owner
+    }
+
+    invariant every a in accounts[..at] {
+      if is_included(a) { first_with_id.has(a.id) and first_with_owner.has(a.owner) }
+    }
+
+    invariant clashes.is_empty() == every i in 0..at {
+      every j in 0..at {
+        if is_included(accounts[i]) and is_included(accounts[j]) {
+          not are_at_odds(accounts[i], accounts[j])
+        }
+      }
+    }
+
     if not is_included(account) { continue }
     same_id = first_with_id.get_or_insert(account.id, at)
     if roster.accounts[same_id].owner != account.owner { clashes.push(:two_owners(same_id, at)) }

@@ -17,6 +17,18 @@ pub type Server = first | second
 // group.
 pub data Account { server: Server, name: Text, id: Id, owner: Size, is_pinned: Bool = false }
 
+// They share a number but not an owner, or an owner but not a number.
+pub spec fn are_at_odds(a: Account, b: Account) -> Bool { (a.id == b.id) != (a.owner == b.owner) }
+
+// No two accounts on one server are at odds, and no two that are pinned.
+pub spec fn is_free_of_conflicts(accounts: [Account]) -> Bool {
+  every a in accounts {
+    every b in accounts {
+      if a.server == b.server or (a.is_pinned and b.is_pinned) { not are_at_odds(a, b) }
+    }
+  }
+}
+
 // Gives a new number to all that has the number `from` on one server.
 pub data Step { server: Server, from: Id, to: Id }
 
