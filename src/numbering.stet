@@ -5,23 +5,63 @@
 // server's. Someone who's left without one can keep the second server's if the whole chain of
 // owners in their way can too. Otherwise one owner in that chain needs a new number, whatever we
 // do.
-import ./ids { Account, Id }
-import ./unused { UnusedIds, is_system }
+import ./ids { Account, Id, is_free_of_conflicts }
+import ./unused { UnusedIds, hands_out, is_system }
 
 pub data Numbering { final_ids: List<Id>, spare: Id }
 
 data Owner { on_first: Id? = none, on_second: Id? = none, pinned: Id? = none }
 
-// Owners have to be numbered from 0 with no gaps, and the pins mustn't conflict.
+// Each owner has a number of their own, a pinned account keeps its one, and the spare is nobody's.
+pub spec fn is_workable(accounts: [Account], final_ids: [Id], spare: Id) -> Bool {
+  final_ids.all_distinct(id => id) and not final_ids.has(spare) and every a in accounts {
+    a.owner < final_ids.size and a.id != spare and (not a.is_pinned or final_ids[a.owner] == a.id)
+  }
+}
+
+spec fn is_current(id: Id, owners: [Owner]) -> Bool {
+  any owner in owners {
+    owner.on_first == id or owner.on_second == id or owner.pinned == id
+  }
+}
+
+// Only numbers that are in use are kept, and a pinned owner keeps theirs and no other.
+spec fn respects_pins(keepers: Map<Id, Size>, owners: [Owner]) -> Bool {
+  (every id, index in keepers {
+    is_current(id, owners) and index < owners.size and (owners[index].pinned else id) == id
+  })
+    and every index, owner in owners {
+      if owner.pinned is some(id) { keepers.get(id) == index }
+    }
+}
+
+spec fn may_shift(id: Id, index: Size, owners: [Owner]) -> Bool {
+  is_current(id, owners)
+    and index < owners.size
+    and owners[index].pinned is none
+    and every owner in owners { owner.pinned != id }
+}
+
+// Owners have to be numbered from 0 with no gaps.
 pub fn choose(accounts: [Account]) -> Numbering {
+  proved require is_free_of_conflicts(accounts)
+  claim is_workable(accounts, result.final_ids, result.spare)
+
   owners = owners_of(accounts)
   var keepers = Map<Id, Size>()
   for index, owner in owners {
+    invariant every id, keeper in keepers { keeper < index and owners[keeper].pinned == id }
+    invariant every earlier in 0..index {
+      if owners[earlier].pinned is some(id) { keepers.get(id) == earlier }
+    }
+
     if owner.pinned is some(id) { keepers[id] = index }
   }
 
   var displaced = List<Size>()
   for index, owner in owners {
+    invariant respects_pins(keepers, owners)
+
     if owner.pinned is not none { continue }
     if owner.on_first is some(id) and not keepers.has(id) {
       keepers[id] = index
@@ -31,16 +71,47 @@ pub fn choose(accounts: [Account]) -> Numbering {
   }
 
   for index in displaced {
+    invariant respects_pins(keepers, owners)
+
     shifts = shifts_to_fit(index, owners, keepers) else continue
-    for (id, keeper) in shifts { keepers[id] = keeper }
+    for (id, keeper) in shifts {
+      invariant respects_pins(keepers, owners)
+
+      keepers[id] = keeper
+    }
   }
 
   with_new_ids(owners, keepers, UnusedIds.new(accounts.map(account => account.id)))
 }
 
+spec fn describes(owners: [Owner], accounts: [Account]) -> Bool {
+  (every a in accounts {
+    a.owner < owners.size and (not a.is_pinned or owners[a.owner].pinned is not none)
+  })
+    and (every owner in owners {
+      if owner.on_first is some(id) {
+        any a in accounts { a.id == id }
+      }
+    })
+    and (every owner in owners {
+      if owner.on_second is some(id) {
+        any a in accounts { a.id == id }
+      }
+    })
+    and every index, owner in owners {
+      if owner.pinned is some(id) {
+        any a in accounts { a.id == id and a.owner == index and a.is_pinned }
+      }
+    }
+}
+
 fn owners_of(accounts: [Account]) -> List<Owner> {
+  claim describes(result, accounts)
+
   var owners = List<Owner>()
-  for account in accounts {
+  for at, account in accounts {
+    invariant describes(owners, accounts[..at])
+
     owners.grow_to(account.owner + 1, Owner {})
     edit owner = owners[account.owner]
     match account.server {
@@ -57,8 +128,17 @@ fn owners_of(accounts: [Account]) -> List<Owner> {
 // Returns who has to take which of the second server's numbers, for `newcomer` to keep theirs.
 // Returns none if the chain ends at someone who's pinned, or has no number there.
 fn shifts_to_fit(newcomer: Size, owners: [Owner], keepers: Map<Id, Size>) -> List<(Id, Size)>? {
+  proved require respects_pins(keepers, owners)
+  claim if result is some(found) {
+    every shift in found { may_shift(shift.0, shift.1, owners) }
+  }
+
   var shifts = List<(Id, Size)>(), index = newcomer
   while owners[index].pinned is none {
+    invariant every shift in shifts {
+      owners.get(index)?.pinned is not none or may_shift(shift.0, shift.1, owners)
+    }
+
     id = try owners[index].on_second
     shifts.push((id, index))
     index = keepers.get(id) else return shifts
@@ -68,9 +148,25 @@ fn shifts_to_fit(newcomer: Size, owners: [Owner], keepers: Map<Id, Size>) -> Lis
 }
 
 fn with_new_ids(owners: [Owner], keepers: Map<Id, Size>, take unused: UnusedIds) -> Numbering {
+  proved require respects_pins(keepers, owners), every id, _ in keepers { not unused.has(id) }
+  claim result.final_ids.size == owners.size and result.final_ids.all_distinct(id => id)
+  claim (old unused).has(result.spare) and not result.final_ids.has(result.spare)
+  claim every index, owner in owners {
+    if owner.pinned is some(id) { result.final_ids[index] == id }
+  }
+
   kept = Map.of_pairs(keepers.map((id, index) => (index, id)))
+  prove every index, id in kept { keepers.get(id) == index }
+  prove every _, index in keepers { kept.has(index) }
   var final_ids = List<Id>()
   for index, owner in owners {
+    invariant final_ids.size == index and final_ids.all_distinct(id => id)
+    invariant every id: Id { (old unused).has(id) or not unused.has(id) }
+    invariant every earlier, id in final_ids {
+      not unused.has(id)
+        and if kept.has(earlier) { kept.get(earlier) == id } else { (old unused).has(id) }
+    }
+
     final_ids.push(kept.get(index) else new_id(owner, edit unused))
   }
 
@@ -79,6 +175,8 @@ fn with_new_ids(owners: [Owner], keepers: Map<Id, Size>, take unused: UnusedIds)
 
 // A service stays in the system range, so that it isn't mistaken for a person.
 fn new_id(owner: Owner, edit unused: UnusedIds) -> Id {
+  claim hands_out(old unused, result, unused)
+
   current = owner.on_first else owner.on_second else panic("every owner has an account")
   if is_system(current) { unused.take_system() } else { unused.take_regular() }
 }

@@ -1,6 +1,6 @@
 // Plans the users and the groups of both servers, or explains why that can't be done.
 import ./conflicts
-import ./ids { Account, Kind, Server, refuse_if_any }
+import ./ids { Account, Kind, Server, is_free_of_conflicts, refuse_if_any }
 import ./merge { Merge }
 import ./numbering
 import ./ordering
@@ -32,8 +32,8 @@ pub fn for_merge(merge: Merge) -> Plan {
   Plan { users: make(users.accounts), groups: make(groups.accounts) }
 }
 
-// The accounts have to be free of conflicts.
 pub fn make(accounts: [Account]) -> SafePlan {
+  proved require is_free_of_conflicts(accounts)
   claim result.accounts == accounts
 
   chosen = numbering.choose(accounts)

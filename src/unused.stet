@@ -11,8 +11,22 @@ const last_reserved_id = 65_535
 pub fn is_system(id: Id) -> Bool { id < first_regular_id }
 
 pub type UnusedIds { used: Set<Int>, next_system: Int, next_regular: Int }
+  claim @next_system < first_regular_id <= @next_regular
+
+// The number may still be handed out.
+pub spec fn UnusedIds.has(self, id: Int) -> Bool {
+  not @used.has(id) and (id <= @next_system or id >= @next_regular)
+}
+
+pub spec fn hands_out(before: UnusedIds, id: Id, after: UnusedIds) -> Bool {
+  before.has(id)
+    and not after.has(id)
+    and every other: Id { before.has(other) or not after.has(other) }
+}
 
 pub fn UnusedIds.new(used: [Id]) -> UnusedIds {
+  claim every id in used { not result.has(id) }
+
   // A gap below the highest regular number may be a deleted account, whose files are still around.
   highest = used.filter(id => first_regular_id <= id < first_reserved_id).max()
   UnusedIds {
@@ -23,6 +37,9 @@ pub fn UnusedIds.new(used: [Id]) -> UnusedIds {
 }
 
 pub fn UnusedIds.take_regular(edit self) -> Id {
+  claim hands_out(old self, result, self)
+  claim 1000 <= result < 60_000 or result > 65_535
+
   while @used.has(@next_regular) or first_reserved_id <= @next_regular <= last_reserved_id {
     @next_regular += 1
   }
@@ -34,6 +51,9 @@ pub fn UnusedIds.take_regular(edit self) -> Id {
 
 // Gives a regular number if the system range is full.
 pub fn UnusedIds.take_system(edit self) -> Id {
+  claim hands_out(old self, result, self)
+  claim 100 <= result < 60_000 or result > 65_535
+
   while @next_system >= first_system_id {
     id = Id(@next_system)
     @next_system -= 1
