@@ -1,6 +1,6 @@
 // Decides whether a list of steps is safe. The code that finds the steps only proposes them, and
 // nothing can be printed that hasn't been rehearsed here.
-import ./ids { Account, Id, Server, Step }
+import ./ids { Account, Id, Server, Step, is_free_of_conflicts }
 
 // What a server's number has become once the first `done` steps have been taken.
 pub spec fn number_after(server: Server, id: Int, steps: [Step], done: Int) -> Int {
@@ -64,10 +64,48 @@ pub type SafePlan {
     every j in 0..i { @final_ids[i] != @final_ids[j] }
   }
 
+pub spec fn is_taken(
+  server: Server,
+  id: Int,
+  accounts: [Account],
+  steps: [Step],
+  done: Int,
+) -> Bool {
+  any a in accounts { a.server == server and id_after(a, steps, done) == id }
+}
+
+pub spec fn is_pinned_number(server: Server, id: Int, accounts: [Account]) -> Bool {
+  any a in accounts { a.server == server and a.id == id and a.is_pinned }
+}
+
+// Each step moves someone who isn't pinned to a number that's free by then.
+pub spec fn can_be_taken(accounts: [Account], steps: [Step]) -> Bool {
+  opaque
+
+  every done, step in steps {
+    is_taken(step.server, step.from, accounts, steps, done)
+      and not is_taken(step.server, step.to, accounts, steps, done)
+      and not is_pinned_number(step.server, step.from, accounts)
+  }
+}
+
+pub spec fn ends_at(accounts: [Account], steps: [Step], final_ids: [Id]) -> Bool {
+  every a in accounts {
+    a.owner < final_ids.size and id_after(a, steps, steps.size) == final_ids[a.owner]
+  }
+}
+
 // Returns none if the steps aren't safe, or don't end at these numbers.
 pub fn SafePlan.checked(accounts: [Account], steps: [Step], final_ids: [Id]) -> SafePlan? {
   claim if result is some(plan) {
     plan.accounts == accounts and plan.steps == steps and plan.final_ids == final_ids
+  }
+
+  claim if is_free_of_conflicts(accounts)
+      and can_be_taken(accounts, steps)
+      and ends_at(accounts, steps, final_ids)
+      and final_ids.all_distinct(id => id) {
+    result is not none
   }
 
   if not are_distinct(final_ids) { return none }
@@ -75,6 +113,7 @@ pub fn SafePlan.checked(accounts: [Account], steps: [Step], final_ids: [Id]) -> 
   pinned = pinned_ids(accounts)
   for done, step in steps {
     invariant every a in accounts { owners.get((a.server, id_after(a, steps, done))) == a.owner }
+    invariant every place, _ in owners { is_taken(place.0, place.1, accounts, steps, done) }
     invariant every k in 0..=done { keeps_sharing(accounts, steps, k) }
     invariant every k in 0..=done {
       every a in accounts {
@@ -100,6 +139,14 @@ fn starting_owners(accounts: [Account]) -> Map<(Server, Int), Size>? {
     every a in accounts { owners.get((a.server, a.id)) == a.owner }
   }
 
+  claim if result is some(owners) {
+    every place, _ in owners {
+      any a in accounts { a.server == place.0 and a.id == place.1 }
+    }
+  }
+
+  claim if is_free_of_conflicts(accounts) { result is not none }
+
   var owners = Map<(Server, Int), Size>()
   for account in accounts {
     place: (Server, Int) = (account.server, account.id)
@@ -115,6 +162,8 @@ fn pinned_ids(accounts: [Account]) -> Set<(Server, Int)> {
     if a.is_pinned { result.has((a.server, a.id)) }
   }
 
+  claim every place in result { is_pinned_number(place.0, place.1, accounts) }
+
   var pinned = Set<(Server, Int)>()
   for account in accounts {
     if account.is_pinned { pinned.add((account.server, account.id)) }
@@ -124,14 +173,16 @@ fn pinned_ids(accounts: [Account]) -> Set<(Server, Int)> {
 }
 
 fn are_distinct(numbers: [Id]) -> Bool {
-  claim if result {
-    every i in 0..numbers.size {
-      every j in 0..i { numbers[i] != numbers[j] }
-    }
-  }
+  claim result == numbers.all_distinct(id => id)
 
   var seen = Set<Id>()
-  for number in numbers {
+  for at, number in numbers {
+    invariant every id: Id {
+      seen.has(id) == any earlier in 0..at { numbers[earlier] == id }
+    }
+
+    invariant numbers[..at].all_distinct(id => id)
+
     if seen.has(number) { return false }
     seen.add(number)
   }
