@@ -1,6 +1,6 @@
 // Plans the users and the groups of both servers, or explains why that can't be done.
 import ./conflicts
-import ./ids { Account, Kind, Server, is_free_of_conflicts, refuse_if_any }
+import ./ids { Account, Kind, is_free_of_conflicts, refuse_if_any }
 import ./merge { Merge }
 import ./numbering
 import ./ordering
@@ -36,11 +36,15 @@ pub fn make(accounts: [Account]) -> SafePlan {
   proved require is_free_of_conflicts(accounts)
   claim result.accounts == accounts
 
-  chosen = numbering.choose(accounts)
-  steps = Server.all.flat_map(server => {
-    ordering.steps_on(server, accounts, chosen.final_ids, chosen.spare)
-  })
+  rehearsed(accounts) else panic("the plan failed its own safety check, so it isn't shown")
+}
 
+// Where there's no conflict, the steps that are found always pass the safety check.
+fn rehearsed(accounts: [Account]) -> SafePlan? {
+  proved require is_free_of_conflicts(accounts)
+  claim result is some(plan) and plan.accounts == accounts
+
+  chosen = numbering.choose(accounts)
+  steps = ordering.all_steps(accounts, chosen.final_ids, chosen.spare)
   SafePlan.checked(accounts, steps, chosen.final_ids)
-    else panic("the plan failed its own safety check, so it isn't shown")
 }
