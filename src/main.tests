@@ -121,6 +121,14 @@ test "a primary group has to be in the same server's group file" with scenarios 
   })
 }
 
+test "a merge.txt that isn't UTF-8 isn't guessed at" with scenarios {
+  with_servers(() => {
+    write_file("in/merge.txt", concat(["servers a b\npin user a:ren", [0xe9]]))
+    result = run_command("in")
+    expect result.exit_code == 2 and result.stdout == "" and result.stderr.contains("UTF-8")
+  })
+}
+
 test "a missing file or operand ends with 2" with scenarios {
   with_servers(() => {
     write_file("in/merge.txt", "servers a c")

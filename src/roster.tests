@@ -28,6 +28,11 @@ test "a name wins over a number" {
   expect users("7=1 db=7", "", "pin user a:7").map(account => account.is_pinned) == [true, false]
 }
 
+test "same and common take IDs too" {
+  accounts = users("ann=1 bob=2", "cy=2 di=3", each("same user a:2 b:cy", "common user 2"))
+  expect accounts.map(account => account.owner) == [0, 1, 1, 2]
+}
+
 test "each account that doesn't exist is reported" {
   var reasons = List<Text>()
   _ = Roster.new(merge_of("ops=1", "", "common group ops\npin group a:2"), :group, edit reasons)

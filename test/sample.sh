@@ -1,5 +1,5 @@
 #!/bin/sh
-# Runs the built program, $PROGRAM, on the sample servers, and on a copy with a line that glibc skips.
+# Runs the built program, $PROGRAM, on the sample servers, and on copies that have to give no plan.
 set -eu
 sample=$(dirname "$0")/../sample
 
@@ -13,3 +13,19 @@ code=0
 test "$code" = 1
 test ! -s plan
 grep -qxF 'atlas/passwd:8: the UID "10O3" isn'\''t a number from 0 to 4294967294' errors
+
+# A link that leads outside the folder isn't followed, even to a good file.
+cp -R "$sample" linked
+mv linked/atlas/group outside
+ln -s ../../outside linked/atlas/group
+code=0
+"$PROGRAM" linked > plan 2> errors || code=$?
+test "$code" = 2
+test ! -s plan
+grep -qF 'linked/atlas/group' errors
+
+# A plan that couldn't be written mustn't pass for a whole one.
+code=0
+"$PROGRAM" "$sample" > /dev/full 2> errors || code=$?
+test "$code" = 3
+grep -qF 'the plan is incomplete' errors
