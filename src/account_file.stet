@@ -175,9 +175,7 @@ fn read_members(field: [u8]) -> List<Text> {
 
   parts = field.split(',').list()
   var members = List<Text>()
-  for at, part in parts {
-    invariant members.map(member => member.bytes) == names_among(field.parts(',')[..at])
-
+  for part in parts {
     name = part.trim_start_chars(c_spaces)
     if name.size > 0 { members.push(read_name(name)) }
   }

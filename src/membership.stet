@@ -70,8 +70,6 @@ pub proof fn everyone_keeps_their_groups(merge: Merge, plan: Plan) {
   require plan.is_for(merge), every machine in merge.machines { machine.has_primary_groups() }
   claim is_kept(merge, plan)
 
-  prove lists_everyone(plan.groups.accounts, merge, :group)
-
   on_one_server(merge.machines[0], :first, plan.groups)
   on_one_server(merge.machines[1], :second, plan.groups)
 }

@@ -100,11 +100,6 @@ pub fn parse(text: Str) -> MergeFile {
 
   var instructions = List<Instruction>(), reasons = List<Text>()
   for at in first + 1..lines.size {
-    invariant every instruction in instructions {
-      1 <= instruction.line <= lines.size
-        and asks_for(words_on(lines[instruction.line - 1]), instruction, server_names)
-    }
-
     invariant every done in first + 1..at {
       if reasons.is_empty() and words_on(lines[done]).size > 0 {
         is_covered(done + 1, words_on(lines[done]), instructions)

@@ -74,11 +74,7 @@ pub fn choose(accounts: [Account]) -> Numbering {
     invariant respects_pins(keepers, owners)
 
     shifts = shifts_to_fit(index, owners, keepers) else continue
-    for (id, keeper) in shifts {
-      invariant respects_pins(keepers, owners)
-
-      keepers[id] = keeper
-    }
+    for (id, keeper) in shifts { keepers[id] = keeper }
   }
 
   with_new_ids(owners, keepers, UnusedIds.new(accounts.map(account => account.id)))
@@ -109,9 +105,7 @@ fn owners_of(accounts: [Account]) -> List<Owner> {
   claim describes(result, accounts)
 
   var owners = List<Owner>()
-  for at, account in accounts {
-    invariant describes(owners, accounts[..at])
-
+  for account in accounts {
     owners.grow_to(account.owner + 1, Owner {})
     edit owner = owners[account.owner]
     match account.server {
@@ -156,8 +150,6 @@ fn with_new_ids(owners: [Owner], keepers: Map<Id, Size>, take unused: UnusedIds)
   }
 
   kept = Map.of_pairs(keepers.map((id, index) => (index, id)))
-  prove every index, id in kept { keepers.get(id) == index }
-  prove every _, index in keepers { kept.has(index) }
   var final_ids = List<Id>()
   for index, owner in owners {
     invariant final_ids.size == index and final_ids.all_distinct(id => id)

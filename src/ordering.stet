@@ -98,7 +98,6 @@ fn take_chain(server: Server, start: Id, edit waiting: Map<Id, Id>) -> List<Step
 
   var chain = List<Step>(), from = start
   while waiting.swap_remove(from) is some(to) {
-    invariant is_chain(chain, server)
     invariant if chain.size == 0 {
       from == start
     } else {

@@ -44,10 +44,6 @@ pub fn assign(count: Size, same: [List<Size>]) -> List<Size> {
     owners.push(numbers_by_root.get_or_insert(root, numbers_by_root.size))
   }
 
-  prove every a in 0..count {
-    every b in 0..count { (owners[a] == owners[b]) == (roots[a] == roots[b]) }
-  }
-
   owners
 }
 
@@ -72,9 +68,6 @@ fn roots_of(count: Size, same: [List<Size>]) -> List<Size> {
 
   var sets = UnionFind.new()
   for done, list in same {
-    invariant is_forced(sets, same)
-    invariant every earlier in same[..done] { has_joined(sets, earlier) }
-
     for joined, at in list {
       invariant is_forced(sets, same)
       invariant every earlier in same[..done] { has_joined(sets, earlier) }

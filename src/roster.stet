@@ -225,10 +225,6 @@ fn positions_by_word(accounts: [Account]) -> Map<AccountName, Size> {
     positions[AccountName { server: account.server, name: "{account.id}" }] = at
   }
 
-  prove every word: AccountName {
-    positions.get(word) == accounts.find_where(account => has_number(account, word))
-  }
-
   spec by_number = positions
   for at, account in accounts {
     invariant every word: AccountName {

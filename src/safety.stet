@@ -115,11 +115,6 @@ pub fn SafePlan.checked(accounts: [Account], steps: [Step], final_ids: [Id]) -> 
     invariant every a in accounts { owners.get((a.server, id_after(a, steps, done))) == a.owner }
     invariant every place, _ in owners { is_taken(place.0, place.1, accounts, steps, done) }
     invariant every k in 0..=done { keeps_sharing(accounts, steps, k) }
-    invariant every k in 0..=done {
-      every a in accounts {
-        if a.is_pinned { id_after(a, steps, k) == a.id }
-      }
-    }
 
     if pinned.has((step.server, step.from)) or owners.has((step.server, step.to)) { return none }
     owner = try owners.swap_remove((step.server, step.from))
@@ -180,8 +175,6 @@ fn are_distinct(numbers: [Id]) -> Bool {
     invariant every id: Id {
       seen.has(id) == any earlier in 0..at { numbers[earlier] == id }
     }
-
-    invariant numbers[..at].all_distinct(id => id)
 
     if seen.has(number) { return false }
     seen.add(number)

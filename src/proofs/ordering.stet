@@ -128,9 +128,12 @@ proof fn chain_ends_free(
 
   end = chain[chain.size - 1].to
   prove every at in 1..chain.size { chain[at - 1].to != end }
+
+  // So whoever has that number isn't waiting, and could only be there as its final owner.
   prove end == chain[0].from or not before.has(end)
 }
 
+// The steps that `steps_on` adds for a chain.
 spec fn in_order(chain: [Step], spare: Id) -> List<Step> {
   if chain.size == 0 or chain[chain.size - 1].to != chain[0].from { return chain.reversed() }
   [Step { ..chain[0], to: spare }]
@@ -155,8 +158,6 @@ proof fn take_cycle(accounts: [Account], steps: [Step], server: Server, chain: [
   opened = chain.with_item_at(0, Step { ..chain[0], from: spare })
   one_more_step(accounts, steps, park)
   take_backward(accounts, steps + [park], server, opened)
-  prove steps + in_order(chain, spare) == steps + [park] + opened.reversed()
-  prove every at in 1..chain.size { opened[at] == chain[at] }
 }
 
 proof fn still_under_way(
@@ -174,16 +175,8 @@ proof fn still_under_way(
   require follows(accounts, server, chain, steps, longer)
   claim is_under_way(server, accounts, final_ids, longer, after)
 
-  prove every from, to in after { before.get(from) == to }
-  prove every at in 0..chain.size - 1 { chain[at].to == chain[at + 1].from }
-  prove every step in chain { not after.has(step.to) }
-  prove are_moves(after, server, accounts, final_ids)
   prove every a in accounts {
     if a.server == server and before.get(a.id) is some(to) { final_ids.get(a.owner) == to }
-  }
-
-  prove every a in accounts {
-    if a.server == server and not before.has(a.id) { not leaves(chain, id_now(a, steps)) }
   }
 }
 
@@ -203,9 +196,7 @@ proof fn chain_is_done(
   claim can_be_taken(accounts, steps + in_order(chain, spare))
   claim is_under_way(server, accounts, final_ids, steps + in_order(chain, spare), after)
 
-  if chain.size == 0 {
-    prove steps + in_order(chain, spare) == steps
-  } else {
+  if chain.size > 0 {
     chain_ends_free(server, accounts, final_ids, spare, steps, before, chain, after)
     if chain[chain.size - 1].to == chain[0].from {
       take_cycle(accounts, steps, server, chain, spare)
@@ -216,17 +207,6 @@ proof fn chain_is_done(
     longer = steps + in_order(chain, spare)
     still_under_way(server, accounts, final_ids, steps, before, chain, after, longer)
   }
-}
-
-proof fn other_server_is_ignored(a: Account, first: [Step], second: [Step], done: Int) {
-  require are_on(first, :first), are_on(second, :second), 0 <= done <= first.size + second.size
-  decreases done
-  claim id_after(a, first + second, done) == match a.server {
-    :first => id_after(a, first, min(done, first.size))
-    :second => id_after(a, second, max(done - first.size, 0))
-  }
-
-  if done > 0 { other_server_is_ignored(a, first, second, done - 1) }
 }
 
 proof fn servers_are_independent(
@@ -246,7 +226,5 @@ proof fn servers_are_independent(
         :second => id_after(a, second, max(done - first.size, 0))
       }
     }
-  } by {
-    other_server_is_ignored(a, first, second, done)
   }
 }
