@@ -4,7 +4,7 @@ import ./ids { Account, Kind, is_free_of_conflicts, refuse_if_any }
 import ./merge { Merge }
 import ./numbering
 import ./ordering
-import ./roster { Roster, is_roster_of }
+import ./roster { Roster, has_all_named, is_roster_of }
 import ./safety { SafePlan }
 
 pub data Plan { users: SafePlan, groups: SafePlan }
@@ -18,11 +18,26 @@ pub fn Plan.of(self, kind: Kind) -> read SafePlan {
 
 // What was rehearsed is every account of this merge, with its people and its pins.
 pub spec fn Plan.is_for(self, merge: Merge) -> Bool {
-  is_roster_of(@users.accounts, merge, :user) and is_roster_of(@groups.accounts, merge, :group)
+  is_roster_of(@users.accounts, merge, :user)
+    and is_roster_of(@groups.accounts, merge, :group)
+    and has_all_named(@users.accounts, merge, :user)
+    and has_all_named(@groups.accounts, merge, :group)
+}
+
+spec fn is_cause_to_refuse(accounts: [Account], merge: Merge, kind: Kind) -> Bool {
+  is_roster_of(accounts, merge, kind)
+    and not (has_all_named(accounts, merge, kind) and is_free_of_conflicts(accounts))
 }
 
 pub fn for_merge(merge: Merge) -> Plan {
   claim if succeeds { result.is_for(merge) }
+
+  // It only refuses for a conflict, or an account that doesn't exist.
+  claim if fails {
+    any accounts: List<Account> {
+      is_cause_to_refuse(accounts, merge, :user) or is_cause_to_refuse(accounts, merge, :group)
+    }
+  }
 
   var reasons = List<Text>()
   users = Roster.new(merge, :user, edit reasons)

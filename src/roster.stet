@@ -3,7 +3,7 @@
 import ./account_file { Entry }
 import ./ids { Account, Id, Kind, Server }
 import ./merge { Merge }
-import ./merge_file { AccountName, Instruction, Verb, at_line }
+import ./merge_file { AccountName, Instruction, at_line }
 import ./owners { joins_no_strangers, keeps_together }
 
 // The kernel treats root's number and nobody's specially, whatever the account files say.
@@ -21,8 +21,8 @@ pub spec fn stands_for(account: Account, server: Server, entry: Entry) -> Bool {
 
 // The accounts are the first server's entries, and then the second's.
 pub spec fn lists_everyone(accounts: [Account], merge: Merge, kind: Kind) -> Bool {
-  first = merge.machines[0].entries(kind)
-  second = merge.machines[1].entries(kind)
+  first = if kind is :user { merge.machines[0].users } else { merge.machines[0].groups }
+  second = if kind is :user { merge.machines[1].users } else { merge.machines[1].groups }
   accounts.size == first.size + second.size
     and (every at, entry in first { stands_for(accounts[at], :first, entry) })
     and (every at, entry in second { stands_for(accounts[first.size + at], :second, entry) })
@@ -52,25 +52,32 @@ spec fn positions_in(instruction: Instruction, accounts: [Account]) -> List<Size
   instruction.accounts.filter_map(word => position_of(word, accounts))
 }
 
-// The accounts that each such instruction names.
-spec fn named_by(
-  verb: Verb,
+// The accounts that each `same` instruction names.
+spec fn same_lists_in(
   kind: Kind,
   instructions: [Instruction],
   accounts: [Account],
 ) -> List<List<Size>> {
   instructions
-    .filter(instruction => instruction.kind == kind and instruction.verb == verb)
+    .filter(instruction => instruction.kind == kind and instruction.verb is :same)
     .map(instruction => positions_in(instruction, accounts))
 }
 
-spec fn is_understood(instruction: Instruction, accounts: [Account]) -> Bool {
-  every word in instruction.accounts { position_of(word, accounts) is not none }
+spec fn has_pin(at: Int, kind: Kind, instructions: [Instruction], accounts: [Account]) -> Bool {
+  opaque
+
+  any instruction in instructions {
+    instruction.kind == kind
+      and instruction.verb is :pin
+      and any named in positions_in(instruction, accounts) { named == at }
+  }
 }
 
-spec fn is_among(at: Int, lists: [List<Size>]) -> Bool {
-  any list in lists {
-    any item in list { item == at }
+// Every account of this kind that merge.txt names is one of these.
+pub spec fn has_all_named(accounts: [Account], merge: Merge, kind: Kind) -> Bool {
+  every instruction in merge.instructions {
+    instruction.kind != kind
+      or every word in instruction.accounts { position_of(word, accounts) is not none }
   }
 }
 
@@ -78,14 +85,11 @@ spec fn is_among(at: Int, lists: [List<Size>]) -> Bool {
 pub spec fn is_roster_of(accounts: [Account], merge: Merge, kind: Kind) -> Bool {
   opaque
 
-  pins = named_by(:pin, kind, merge.instructions, accounts)
-  same = named_by(:same, kind, merge.instructions, accounts)
+  same = same_lists_in(kind, merge.instructions, accounts)
   lists_everyone(accounts, merge, kind)
-    and (every instruction in merge.instructions {
-      instruction.kind != kind or is_understood(instruction, accounts)
-    })
     and (every at, account in accounts {
-      account.is_pinned == (account.id is 0 | 65_534 or is_among(at, pins))
+      account.is_pinned
+        == (account.id is 0 | 65_534 or has_pin(at, kind, merge.instructions, accounts))
     })
     and keeps_together(accounts.map(account => account.owner), same)
     and joins_no_strangers(accounts.map(account => account.owner), same)
@@ -93,74 +97,35 @@ pub spec fn is_roster_of(accounts: [Account], merge: Merge, kind: Kind) -> Bool 
 
 // Adds a reason for each account that merge.txt names and the server doesn't have.
 pub fn Roster.new(merge: Merge, kind: Kind, edit reasons: List<Text>) -> Roster {
-  claim if reasons.is_empty() {
-    (old reasons).is_empty() and is_roster_of(result.accounts, merge, kind)
-  }
+  claim is_roster_of(result.accounts, merge, kind)
+  claim reasons.is_empty()
+    == ((old reasons).is_empty() and has_all_named(result.accounts, merge, kind))
 
   var accounts = listed_accounts(merge, kind)
   spec listed = accounts
-  positions = positions_by_word(accounts)
-  var same = List<List<Size>>(), pin_lines = Map<Size, Int>()
-  for done, instruction in merge.instructions {
-    invariant same == named_by(:same, kind, merge.instructions[..done], listed)
-    invariant every list in same {
-      every at in list { at < listed.size }
-    }
-
-    invariant every at: Size {
-      pin_lines.has(at) == is_among(at, named_by(:pin, kind, merge.instructions[..done], listed))
-    }
-
-    invariant if reasons.is_empty() {
-      (old reasons).is_empty() and every earlier in merge.instructions[..done] {
-        earlier.kind != kind or is_understood(earlier, listed)
-      }
-    }
-
-    if instruction.kind != kind { continue }
-    reasons.append(unknown_accounts(merge, instruction, positions))
-    named = instruction.accounts.filter_map(word => positions.get(word))
-    prove named == positions_in(instruction, listed)
-    spec pins = named_by(:pin, kind, merge.instructions[..done], listed)
-    prove named_by(:pin, kind, merge.instructions[..done + 1], listed)
-      == if instruction.verb is :pin { pins + [named] } else { pins }
-    prove every at: Size {
-      is_among(at, pins + [named]) == (is_among(at, pins) or named.has(at))
-    }
-
-    match instruction.verb {
-      :same => same.push(named)
-      :pin => for count, at in named {
-        invariant every other: Size {
-          pin_lines.has(other) == (is_among(other, pins) or named[..count].has(other))
-        }
-
-        pin_lines[at] = instruction.line
-      }
-    }
-  }
-
-  spec all_pins = named_by(:pin, kind, merge.instructions, listed)
-  prove every at: Size { pin_lines.has(at) == is_among(at, all_pins) }
+  directory = Directory.new(accounts)
+  reasons.append(directory.unknown_accounts(merge, kind))
+  assigned = owners.assign(accounts.size, directory.same_lists(merge.instructions, kind))
+  var pin_lines = directory.pin_lines(merge.instructions, kind)
   prove every id: Id { always_pinned.has(id) == (id is 0 | 65_534) }
-  pin_lines.retain((at, _) => not always_pinned.has(accounts[at].id))
-  prove every at, account in listed {
-    pin_lines.has(at) == (is_among(at, all_pins) and account.id is not 0 | 65_534)
-  }
-
-  assigned = owners.assign(accounts.size, same)
   for at, edit account in accounts {
     account.owner = assigned[at]
     account.is_pinned = pin_lines.has(at) or always_pinned.has(account.id)
   }
 
   prove every at, account in accounts {
-    account.is_pinned == (account.id is 0 | 65_534 or is_among(at, all_pins))
+    account.is_pinned == (account.id is 0 | 65_534 or pin_lines.has(at))
   }
 
   proof same_words(accounts, listed, kind, merge.instructions)
+  prove every at in 0..accounts.size {
+    pin_lines.has(at) == has_pin(at, kind, merge.instructions, accounts)
+  }
+
   prove accounts.map(account => account.owner) == assigned
   prove lists_everyone(accounts, merge, kind)
+  prove is_roster_of(accounts, merge, kind)
+  pin_lines.retain((at, _) => not always_pinned.has(accounts[at].id))
   Roster { kind, accounts, pin_lines }
 }
 
@@ -172,8 +137,10 @@ proof fn same_words(a: [Account], b: [Account], kind: Kind, instructions: [Instr
   }
 
   claim every word: AccountName { position_of(word, a) == position_of(word, b) }
-  claim named_by(:same, kind, instructions, a) == named_by(:same, kind, instructions, b)
-  claim named_by(:pin, kind, instructions, a) == named_by(:pin, kind, instructions, b)
+  claim same_lists_in(kind, instructions, a) == same_lists_in(kind, instructions, b)
+  claim every at: Size {
+    has_pin(at, kind, instructions, a) == has_pin(at, kind, instructions, b)
+  }
 
   prove every word: AccountName { position_of(word, a) == position_of(word, b) }
   prove every instruction: Instruction {
@@ -181,17 +148,77 @@ proof fn same_words(a: [Account], b: [Account], kind: Kind, instructions: [Instr
   }
 }
 
-fn unknown_accounts(
-  merge: Merge,
-  instruction: Instruction,
-  positions: Map<AccountName, Size>,
-) -> List<Text> {
-  claim result.is_empty() == every word in instruction.accounts { positions.has(word) }
+// Finds the accounts that merge.txt names.
+type Directory { positions: Map<AccountName, Size>, accounts: ProofOnly<List<Account>> }
+  claim every word: AccountName { @positions.get(word) == position_of(word, @accounts) }
 
-  instruction.accounts.filter(word => not positions.has(word)).map(word => {
-    server_name = merge.machine(word.server).name
-    at_line(instruction.line, "{server_name} has no {instruction.kind.name} {word.name}")
-  })
+fn Directory.new(accounts: [Account]) -> Directory {
+  claim result.accounts == accounts
+
+  Directory { positions: positions_by_word(accounts), accounts: proof_only(accounts) }
+}
+
+fn Directory.find(self, instruction: Instruction) -> List<Size> {
+  claim result == positions_in(instruction, @accounts)
+  claim every at in result { at < @accounts.size }
+
+  instruction.accounts.filter_map(word => @positions.get(word))
+}
+
+fn Directory.same_lists(self, instructions: [Instruction], kind: Kind) -> List<List<Size>> {
+  claim result == same_lists_in(kind, instructions, @accounts)
+  claim every list in result {
+    every at in list { at < @accounts.size }
+  }
+
+  var lists = List<List<Size>>()
+  for done, instruction in instructions {
+    invariant lists == same_lists_in(kind, instructions[..done], @accounts)
+
+    if instruction.kind == kind and instruction.verb is :same { lists.push(@find(instruction)) }
+  }
+
+  lists
+}
+
+fn Directory.pin_lines(self, instructions: [Instruction], kind: Kind) -> Map<Size, Int> {
+  claim every at: Size { result.has(at) == has_pin(at, kind, instructions, @accounts) }
+
+  var lines = Map<Size, Int>()
+  for done, instruction in instructions {
+    invariant every at: Size {
+      lines.has(at) == has_pin(at, kind, instructions[..done], @accounts)
+    }
+
+    if instruction.kind != kind or instruction.verb is not :pin { continue }
+    spec before = lines
+    named = @find(instruction)
+    for count, at in named {
+      invariant every other: Size {
+        lines.has(other) == (before.has(other) or named[..count].has(other))
+      }
+
+      lines[at] = instruction.line
+    }
+  }
+
+  lines
+}
+
+fn Directory.unknown_accounts(self, merge: Merge, kind: Kind) -> List<Text> {
+  claim result.is_empty() == has_all_named(@accounts, merge, kind)
+
+  var reasons = List<Text>()
+  for instruction in merge.instructions {
+    if instruction.kind != kind { continue }
+    for word in instruction.accounts {
+      if @positions.has(word) { continue }
+      server_name = merge.machine(word.server).name
+      reasons.push(at_line(instruction.line, "{server_name} has no {kind.name} {word.name}"))
+    }
+  }
+
+  reasons
 }
 
 // Their owners and pins are still to be filled in.
