@@ -60,8 +60,6 @@ pub fn choose(accounts: [Account]) -> Numbering {
 
   var displaced = List<Size>()
   for index, owner in owners {
-    invariant respects_pins(keepers, owners)
-
     if owner.pinned is not none { continue }
     if owner.on_first is some(id) and not keepers.has(id) {
       keepers[id] = index

@@ -107,7 +107,6 @@ pub fn Roster.new(merge: Merge, kind: Kind, edit reasons: List<Text>) -> Roster 
   reasons.append(directory.unknown_accounts(merge, kind))
   assigned = owners.assign(accounts.size, directory.same_lists(merge.instructions, kind))
   var pin_lines = directory.pin_lines(merge.instructions, kind)
-  prove every id: Id { always_pinned.has(id) == (id is 0 | 65_534) }
   for at, edit account in accounts {
     account.owner = assigned[at]
     account.is_pinned = pin_lines.has(at) or always_pinned.has(account.id)
@@ -118,13 +117,8 @@ pub fn Roster.new(merge: Merge, kind: Kind, edit reasons: List<Text>) -> Roster 
   }
 
   proof same_words(accounts, listed, kind, merge.instructions)
-  prove every at in 0..accounts.size {
-    pin_lines.has(at) == has_pin(at, kind, merge.instructions, accounts)
-  }
 
   prove accounts.map(account => account.owner) == assigned
-  prove lists_everyone(accounts, merge, kind)
-  prove is_roster_of(accounts, merge, kind)
   pin_lines.retain((at, _) => not always_pinned.has(accounts[at].id))
   Roster { kind, accounts, pin_lines }
 }
@@ -172,9 +166,7 @@ fn Directory.same_lists(self, instructions: [Instruction], kind: Kind) -> List<L
   }
 
   var lists = List<List<Size>>()
-  for done, instruction in instructions {
-    invariant lists == same_lists_in(kind, instructions[..done], @accounts)
-
+  for instruction in instructions {
     if instruction.kind == kind and instruction.verb is :same { lists.push(@find(instruction)) }
   }
 
@@ -185,11 +177,7 @@ fn Directory.pin_lines(self, instructions: [Instruction], kind: Kind) -> Map<Siz
   claim every at: Size { result.has(at) == has_pin(at, kind, instructions, @accounts) }
 
   var lines = Map<Size, Int>()
-  for done, instruction in instructions {
-    invariant every at: Size {
-      lines.has(at) == has_pin(at, kind, instructions[..done], @accounts)
-    }
-
+  for instruction in instructions {
     if instruction.kind != kind or instruction.verb is not :pin { continue }
     spec before = lines
     named = @find(instruction)

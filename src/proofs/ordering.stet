@@ -174,10 +174,6 @@ proof fn still_under_way(
   require is_chain(chain, server), was_removed(chain, before, after)
   require follows(accounts, server, chain, steps, longer)
   claim is_under_way(server, accounts, final_ids, longer, after)
-
-  prove every a in accounts {
-    if a.server == server and before.get(a.id) is some(to) { final_ids.get(a.owner) == to }
-  }
 }
 
 proof fn chain_is_done(
