@@ -33,24 +33,38 @@ Write `group` or `groups` to say the same of groups. Accounts are different unle
 otherwise, even if they have the same name. IDs 0 and 65534 are always pinned.
 
 ## What's proved, and what isn't
-**Checked on every run, by a check that's proved** (src/safety.stet). A plan is rehearsed before
-it's printed, and can only pass if:
-- two different people on a server never share an ID, after any number of steps, and nor do two groups
-- no step pools two IDs, or parts accounts that shared one
-- a pinned account never moves, even for a while
-- each person and group ends with one number on both servers, which nobody else has
+**Proved,** for any files and whatever the C code returns. src/main.stet ties these to the plan that's
+handed to the printing code.
 
-**Proved** (src/account_file.stet). Whatever the C code returns, each line of a passwd or group file
-is blank, a comment, listed as bad, or read as an entry with the name and ID that are written on it.
+| Rule | Where |
+|-|-|
+| No line vanishes. There's only a plan if each line of the four files is blank, a comment, or an account with the name, the ID, and the primary GID or the members that are written on it. There are no other accounts. | account_file, merge |
+| The plan covers all those accounts. It pins just those that merge.txt pins, with 0 and 65534, and makes two of them one person just if merge.txt's lines lead from one to the other. | merge_file, roster, owners |
+| Two different people on a server never share an ID, after any number of steps, and nor do two groups. No step pools two IDs, or parts accounts that shared one. | safety |
+| A pinned account never moves, even for a while. | safety |
+| Each person and group ends with one number on both servers, which nobody else has. | safety |
+| After any number of steps, each user is in just the groups they started in, as a primary or a listed member. At the end, they're only in a group of the other server if merge.txt makes it the same as one of those. | membership |
+| A conflict is reported exactly if no plan could keep the three rules above on IDs, pins and final numbers. If there's none, the steps that are found keep them. | conflicts, numbering, ordering, plan |
+
+**Where the proofs stop:**
+- At a list of whole steps. They say nothing of the plan's text, or of stopping between one step's
+  commands. They take it that a group's primary members follow it, as they do with groupmod.
+- At runs that finish. They don't rule out a crash or an endless search, which would print no plan.
+- At the bytes that were read. That the five paths are the right ones is only tested.
+
+**Checked on every run:** a plan is still rehearsed before it's printed, and what glibc reads is
+compared with each account's line.
 
 **Only tested:**
-- that good lines are accepted and bad ones stop the run
-- that merge.txt's people and pins are the ones that get checked
-- that conflicts are explained, and that there's always a plan if there are none
+- that good lines are accepted, that the planner finishes, and the wording of problems and warnings
 - that no other plan changes fewer IDs, against a search of every choice on small servers
-- that the printed commands do what the steps say, and leave everyone with their groups and files.
-  They're followed one at a time on a model, and the sample's with the real usermod and groupmod.
-  The `find` commands are only run on the model.
+- which new numbers and spares are picked
+- the plan's text. The commands for made-up servers, with IDs at each edge, are followed one at a
+  time on a model. The rules have to hold after each, and the summary, the tables and the headings
+  have to say what the commands did.
+- the sample's commands, with the real usermod, groupmod, find, chown and chgrp, on copies and on
+  real files. A wrapper looks up the names for chown and chgrp. That script needs root or fakeroot,
+  and is skipped without.
 - the C code, which calls `fgetpwent_r` and `fgetgrent_r` in a sandbox
 
 100,000 users and as many groups on each server take about a second, and 200 MB.
