@@ -79,6 +79,15 @@ test "conflicting pins, or a mistyped name, give no plan" with scenarios {
   })
 }
 
+test "a pinned ID stays, even if another account has that number for its name" with scenarios {
+  with_servers(() => {
+    write_file("in/merge.txt", "servers a b\npin user b:1000")
+    write_file("in/b/passwd", "db:x:1000:60::/:\n1000:x:2000:60::/:\n")
+    result = run_command("in")
+    expect result.exit_code == 0 and result.stdout.contains("  b: move 0 of 2 users ")
+  })
+}
+
 test "bad lines in all the files are reported together" with scenarios {
   with_servers(() => {
     write_file("in/a/passwd", "ann:x:1000:50::/:\nbob:x:1OO1:50::/:\n")
