@@ -63,13 +63,12 @@ spec fn same_lists_in(
     .map(instruction => positions_in(instruction, accounts))
 }
 
-spec fn has_pin(at: Int, kind: Kind, instructions: [Instruction], accounts: [Account]) -> Bool {
-  opaque
-
+// A pin has its name or its ID. Which of the two was meant is never guessed.
+spec fn has_pin(account: Account, kind: Kind, instructions: [Instruction]) -> Bool {
   any instruction in instructions {
     instruction.kind == kind
       and instruction.verb is :pin
-      and any named in positions_in(instruction, accounts) { named == at }
+      and any word in instruction.accounts { has_name(account, word) or has_number(account, word) }
   }
 }
 
@@ -87,9 +86,8 @@ pub spec fn is_roster_of(accounts: [Account], merge: Merge, kind: Kind) -> Bool 
 
   same = same_lists_in(kind, merge.instructions, accounts)
   lists_everyone(accounts, merge, kind)
-    and (every at, account in accounts {
-      account.is_pinned
-        == (account.id is 0 | 65_534 or has_pin(at, kind, merge.instructions, accounts))
+    and (every account in accounts {
+      account.is_pinned == (account.id is 0 | 65_534 or has_pin(account, kind, merge.instructions))
     })
     and keeps_together(accounts.map(account => account.owner), same)
     and joins_no_strangers(accounts.map(account => account.owner), same)
@@ -132,9 +130,6 @@ proof fn same_words(a: [Account], b: [Account], kind: Kind, instructions: [Instr
 
   claim every word: AccountName { position_of(word, a) == position_of(word, b) }
   claim same_lists_in(kind, instructions, a) == same_lists_in(kind, instructions, b)
-  claim every at: Size {
-    has_pin(at, kind, instructions, a) == has_pin(at, kind, instructions, b)
-  }
 
   prove every word: AccountName { position_of(word, a) == position_of(word, b) }
   prove every instruction: Instruction {
@@ -174,7 +169,7 @@ fn Directory.same_lists(self, instructions: [Instruction], kind: Kind) -> List<L
 }
 
 fn Directory.pin_lines(self, instructions: [Instruction], kind: Kind) -> Map<Size, Int> {
-  claim every at: Size { result.has(at) == has_pin(at, kind, instructions, @accounts) }
+  claim every at, account in @accounts { result.has(at) == has_pin(account, kind, instructions) }
 
   var lines = Map<Size, Int>()
   for instruction in instructions {
