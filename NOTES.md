@@ -26,8 +26,8 @@
   text fields may be in any encoding. merge.txt has to be UTF-8.
 - In a list of members, spaces before a name and empty places are skipped, as glibc skips them.
 - A line is refused if glibc skips it, or reads another name, number or member from it.
-- In merge.txt, a name that looks like a number wins over an ID. An ID that accounts share means the
-  first of them.
+- A pin holds every account on its server that has that name or that ID.
+- In `same` and `common`, a name that looks like a number wins over an ID.
 - A line with a zero byte, a carriage return or a byte order mark is refused, as is NIS's `+` or `-`.
 - A primary group that isn't in the server's group file is refused, since any group could come to
   have its number. A listed member who has no account only gets a warning.

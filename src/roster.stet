@@ -104,7 +104,7 @@ pub fn Roster.new(merge: Merge, kind: Kind, edit reasons: List<Text>) -> Roster 
   directory = Directory.new(accounts)
   reasons.append(directory.unknown_accounts(merge, kind))
   assigned = owners.assign(accounts.size, directory.same_lists(merge.instructions, kind))
-  var pin_lines = directory.pin_lines(merge.instructions, kind)
+  var pin_lines = find_pins(accounts, merge.instructions, kind)
   for at, edit account in accounts {
     account.owner = assigned[at]
     account.is_pinned = pin_lines.has(at) or always_pinned.has(account.id)
@@ -168,26 +168,6 @@ fn Directory.same_lists(self, instructions: [Instruction], kind: Kind) -> List<L
   lists
 }
 
-fn Directory.pin_lines(self, instructions: [Instruction], kind: Kind) -> Map<Size, Int> {
-  claim every at, account in @accounts { result.has(at) == has_pin(account, kind, instructions) }
-
-  var lines = Map<Size, Int>()
-  for instruction in instructions {
-    if instruction.kind != kind or instruction.verb is not :pin { continue }
-    spec before = lines
-    named = @find(instruction)
-    for count, at in named {
-      invariant every other: Size {
-        lines.has(other) == (before.has(other) or named[..count].has(other))
-      }
-
-      lines[at] = instruction.line
-    }
-  }
-
-  lines
-}
-
 fn Directory.unknown_accounts(self, merge: Merge, kind: Kind) -> List<Text> {
   claim result.is_empty() == has_all_named(@accounts, merge, kind)
 
@@ -202,6 +182,44 @@ fn Directory.unknown_accounts(self, merge: Merge, kind: Kind) -> List<Text> {
   }
 
   reasons
+}
+
+// Returns the line that pins each account, by the account's position.
+fn find_pins(accounts: [Account], instructions: [Instruction], kind: Kind) -> Map<Size, Int> {
+  claim every at, account in accounts { result.has(at) == has_pin(account, kind, instructions) }
+
+  lines_by_word = pinned_words(instructions, kind)
+  var lines = Map<Size, Int>()
+  for at, account in accounts {
+    line = lines_by_word.get(name_of(account)) else lines_by_word.get(number_of(account))
+    if line is some(found) { lines[at] = found }
+  }
+
+  lines
+}
+
+fn pinned_words(instructions: [Instruction], kind: Kind) -> Map<AccountName, Int> {
+  claim every word: AccountName {
+    result.has(word) == any instruction in instructions {
+      instruction.kind == kind and instruction.verb is :pin and instruction.accounts.has(word)
+    }
+  }
+
+  var lines = Map<AccountName, Int>()
+  for instruction in instructions {
+    if instruction.kind != kind or instruction.verb is not :pin { continue }
+    for word in instruction.accounts { lines[word] = instruction.line }
+  }
+
+  lines
+}
+
+fn name_of(account: Account) -> AccountName {
+  AccountName { server: account.server, name: account.name }
+}
+
+fn number_of(account: Account) -> AccountName {
+  AccountName { server: account.server, name: "{account.id}" }
 }
 
 // Their owners and pins are still to be filled in.
@@ -232,7 +250,7 @@ fn positions_by_word(accounts: [Account]) -> Map<AccountName, Size> {
       }
     }
 
-    positions[AccountName { server: account.server, name: "{account.id}" }] = at
+    positions[number_of(account)] = at
   }
 
   spec by_number = positions
@@ -245,7 +263,7 @@ fn positions_by_word(accounts: [Account]) -> Map<AccountName, Size> {
       }
     }
 
-    positions[AccountName { server: account.server, name: account.name }] = at
+    positions[name_of(account)] = at
   }
 
   positions

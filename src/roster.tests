@@ -24,8 +24,9 @@ test "an account is pinned by its name or its number, and root and nobody always
   expect accounts.map(account => account.is_pinned) == [true, true, false, false, true, true]
 }
 
-test "a name wins over a number" {
-  expect users("7=1 db=7", "", "pin user a:7").map(account => account.is_pinned) == [true, false]
+test "a pin that's one account's name and another's ID holds both" {
+  accounts = users("7=1 db=7 web=2", "7=7", "pin user a:7")
+  expect accounts.map(account => account.is_pinned) == [true, true, false, false]
 }
 
 test "same and common take IDs too" {
