@@ -88,6 +88,17 @@ test "a pinned ID stays, even if another account has that number for its name" w
   })
 }
 
+test "a name that one server lacks doesn't join the stranger who has it for an ID" with scenarios {
+  with_servers(() => {
+    write_file("in/merge.txt", "servers a b\ncommon user 4711")
+    write_file("in/a/passwd", "4711:x:1000:50::/:\n")
+    write_file("in/b/passwd", "eve:x:4711:60::/:\n")
+    result = run_command("in")
+    expect result.exit_code == 1 and result.stdout == ""
+    expect result.stderr.starts_with("merge.txt:2: b has no user ")
+  })
+}
+
 test "bad lines in all the files are reported together" with scenarios {
   with_servers(() => {
     write_file("in/a/passwd", "ann:x:1000:50::/:\nbob:x:1OO1:50::/:\n")
