@@ -36,16 +36,13 @@ spec fn has_number(account: Account, word: AccountName) -> Bool {
   account.server == word.server and signed_decimal(account.id) == word.name.bytes
 }
 
-// A word of merge.txt means the account with that name, or else the first with that ID.
+// No server has a name twice, so this is the only account with that one.
 spec fn position_of(word: AccountName, accounts: [Account]) -> Size? {
   opaque
 
-  claim if result is some(at) { at < accounts.size }
+  claim if result is some(at) { at < accounts.size and has_name(accounts[at], word) }
 
-  Size.of(
-    try (accounts.find_last_where(account => has_name(account, word))
-      else accounts.find_where(account => has_number(account, word)))
-  )
+  Size.of(try accounts.find_last_where(account => has_name(account, word)))
 }
 
 spec fn positions_in(instruction: Instruction, accounts: [Account]) -> List<Size> {
@@ -72,11 +69,13 @@ spec fn has_pin(account: Account, kind: Kind, instructions: [Instruction]) -> Bo
   }
 }
 
-// Every account of this kind that merge.txt names is one of these.
+// Every account of this kind that merge.txt names is one of these. Only a pin may give an ID.
 pub spec fn has_all_named(accounts: [Account], merge: Merge, kind: Kind) -> Bool {
   every instruction in merge.instructions {
-    instruction.kind != kind
-      or every word in instruction.accounts { position_of(word, accounts) is not none }
+    instruction.kind != kind or every word in instruction.accounts {
+      position_of(word, accounts) is not none
+        or (instruction.verb is :pin and any account in accounts { has_number(account, word) })
+    }
   }
 }
 
@@ -91,6 +90,33 @@ pub spec fn is_roster_of(accounts: [Account], merge: Merge, kind: Kind) -> Bool 
     })
     and keeps_together(accounts.map(account => account.owner), same)
     and joins_no_strangers(accounts.map(account => account.owner), same)
+}
+
+// Nobody is taken for someone else because of a number: an account only shares its owner if a
+// `same` instruction has its name.
+pub proof fn only_the_named_are_joined(
+  accounts: [Account],
+  merge: Merge,
+  kind: Kind,
+  a: Size,
+  b: Size,
+) {
+  require is_roster_of(accounts, merge, kind)
+  require a < accounts.size, b < accounts.size, a != b, accounts[a].owner == accounts[b].owner
+  claim any instruction in merge.instructions {
+    instruction.kind == kind
+      and instruction.verb is :same
+      and any word in instruction.accounts { has_name(accounts[a], word) }
+  }
+
+  // If no list had `a`, these labels would keep every list together, and `a` apart from `b`.
+  same = same_lists_in(kind, merge.instructions, accounts)
+  labels: List<Size> = List.filled_by(accounts.size, at => Size(if at == a { 1 } else { 0 }))
+  owners = accounts.map(account => account.owner)
+  prove joins_no_strangers(owners, same)
+  prove owners[a] == owners[b] and labels.get(a) != labels.get(b)
+  prove not keeps_together(labels, same)
+  prove any list in same { list.has(a) }
 }
 
 // Adds a reason for each account that merge.txt names and the server doesn't have.
