@@ -8,8 +8,6 @@
   so it doesn't, even for root. The plan lists such names, and renames nothing.
 - **Can root or nobody move?** SPEC.md pins only what the administrator names, but the kernel gives
   0 and 65534 their meaning. So those two are always pinned, for users and for groups.
-- **Should `same` and `common` take IDs?** They do, as `pin` does. So `common user 1000` makes
-  whoever has 1000 on each server one person, though such a number often means two people.
 
 ## What must always hold
 1. Two different people on a server never share an ID, wherever I stop.
@@ -26,8 +24,8 @@
   text fields may be in any encoding. merge.txt has to be UTF-8.
 - In a list of members, spaces before a name and empty places are skipped, as glibc skips them.
 - A line is refused if glibc skips it, or reads another name, number or member from it.
-- A pin holds every account on its server that has that name or that ID.
-- In `same` and `common`, a name that looks like a number wins over an ID.
+- A pin holds every account on its server that has that name or that ID. `same` and `common` take
+  only names, even those that look like numbers.
 - A line with a zero byte, a carriage return or a byte order mark is refused, as is NIS's `+` or `-`.
 - A primary group that isn't in the server's group file is refused, since any group could come to
   have its number. A listed member who has no account only gets a warning.

@@ -164,13 +164,24 @@ proof fn same_words(a: [Account], b: [Account], kind: Kind, instructions: [Instr
 }
 
 // Finds the accounts that merge.txt names.
-type Directory { positions: Map<AccountName, Size>, accounts: ProofOnly<List<Account>> }
+type Directory {
+  positions: Map<AccountName, Size>,
+  numbers: Set<AccountName>,
+  accounts: ProofOnly<List<Account>>,
+}
   claim every word: AccountName { @positions.get(word) == position_of(word, @accounts) }
+  claim every word: AccountName {
+    @numbers.has(word) == any account in @accounts { has_number(account, word) }
+  }
 
 fn Directory.new(accounts: [Account]) -> Directory {
   claim result.accounts == accounts
 
-  Directory { positions: positions_by_word(accounts), accounts: proof_only(accounts) }
+  Directory {
+    positions: positions_by_name(accounts),
+    numbers: Set.of(accounts.map(account => number_of(account))),
+    accounts: proof_only(accounts),
+  }
 }
 
 fn Directory.find(self, instruction: Instruction) -> List<Size> {
@@ -201,9 +212,11 @@ fn Directory.unknown_accounts(self, merge: Merge, kind: Kind) -> List<Text> {
   for instruction in merge.instructions {
     if instruction.kind != kind { continue }
     for word in instruction.accounts {
-      if @positions.has(word) { continue }
+      is_id = @numbers.has(word)
+      if @positions.has(word) or (is_id and instruction.verb is :pin) { continue }
       server_name = merge.machine(word.server).name
-      reasons.push(at_line(instruction.line, "{server_name} has no {kind.name} {word.name}"))
+      hint = if is_id { " by name, and only a pin takes an ID" } else { "" }
+      reasons.push(at_line(instruction.line, "{server_name} has no {kind.name} {word.name}{hint}"))
     }
   }
 
@@ -260,34 +273,12 @@ fn accounts_on(merge: Merge, server: Server, kind: Kind) -> List<Account> {
   entries.map(entry => Account { server, name: entry.name, id: entry.id, owner: 0 })
 }
 
-// An account can be named by its ID too. As with chown, a name that looks like a number wins.
-fn positions_by_word(accounts: [Account]) -> Map<AccountName, Size> {
+fn positions_by_name(accounts: [Account]) -> Map<AccountName, Size> {
   claim every word: AccountName { result.get(word) == position_of(word, accounts) }
 
   var positions = Map<AccountName, Size>()
-  for at, account in reverse accounts {
-    invariant every word: AccountName {
-      if positions.get(word) is some(found) {
-        at <= found < accounts.size
-          and has_number(accounts[found], word)
-          and every other in at..found { not has_number(accounts[other], word) }
-      } else {
-        every other in at..accounts.size { not has_number(accounts[other], word) }
-      }
-    }
-
-    positions[number_of(account)] = at
-  }
-
-  spec by_number = positions
   for at, account in accounts {
-    invariant every word: AccountName {
-      if accounts[..at].find_last_where(other => has_name(other, word)) is some(found) {
-        positions.get(word) == found
-      } else {
-        positions.get(word) == by_number.get(word)
-      }
-    }
+    invariant every word: AccountName { positions.get(word) == position_of(word, accounts[..at]) }
 
     positions[name_of(account)] = at
   }

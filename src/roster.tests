@@ -29,9 +29,16 @@ test "a pin that's one account's name and another's ID holds both" {
   expect accounts.map(account => account.is_pinned) == [true, true, false, false]
 }
 
-test "same and common take IDs too" {
-  accounts = users("ann=1 bob=2", "cy=2 di=3", each("same user a:2 b:cy", "common user 2"))
-  expect accounts.map(account => account.owner) == [0, 1, 1, 2]
+test "same and common take a number as a name, and never as an ID" {
+  line = each("same user a:2 b:2", "common user 2")
+  expect users("2=1 bob=2", "cy=2 2=3", line).map(account => account.owner) == [0, 1, 2, 0]
+
+  var reasons = List<Text>()
+  _ = Roster.new(merge_of("ann=1 bob=2", "cy=2 di=3", line), :user, edit reasons)
+  expect reasons == [
+    "merge.txt:2: a has no user 2 by name, and only a pin takes an ID",
+    "merge.txt:2: b has no user 2 by name, and only a pin takes an ID",
+  ]
 }
 
 test "each account that doesn't exist is reported" {
