@@ -131,6 +131,22 @@ test "one bad line in any of the four files is enough to stop the run" with scen
   })
 }
 
+test "an account or a pin can't hide behind a comment and a carriage return" with scenarios {
+  (file, text) = each(
+    ("b/passwd", "# People\rbob:x:1000:60::/:\rann:x:1001:60::/:\r"),
+    ("b/group", "# Teams\rops:x:50:\nstaff:x:60:\n"),
+    ("merge.txt", "# Keep this\rpin user b:bob\nservers a b\n"),
+  )
+  with_servers(() => {
+    write_file("in/merge.txt", "servers a b\n")
+    write_file("in/{file}", text)
+    expect run_command("in") == refused([
+      "{file}:1: the line has a carriage return in it",
+      "renumber: no plan, because of 1 problem",
+    ])
+  })
+}
+
 test "a primary group has to be in the same server's group file" with scenarios {
   with_servers(() => {
     write_file("in/b/passwd", "bob:x:1000:60::/:\nann:x:1001:50::/:\n")
