@@ -38,10 +38,11 @@ pub fn Flaw.explanation(self) -> Text {
   }
 }
 
-// Nothing but spaces comes before the first #, or the end of the line.
+// Nothing but spaces comes before the first #, or the end of the line. Nor does it have a byte that
+// other programs take for the end of a line, behind which an account could hide.
 pub spec fn is_blank_or_comment(line: [u8]) -> Bool {
   every at, byte in line {
-    byte.is_space() or any before in 0..=at { line[before] == '#' }
+    byte is not 0 | '\r' and (byte.is_space() or any before in 0..=at { line[before] == '#' })
   }
 }
 

@@ -69,12 +69,14 @@ spec fn names_servers(words: [List<u8>], server_names: [Text; 2]) -> Bool {
     and words[2] == server_names[1].bytes
 }
 
-// The text names these servers, and asks for these instructions and no others.
+// The text names these servers, and asks for these instructions and no others. None is hidden in
+// what an editor would show as a line of its own.
 pub spec fn says(text: Str, server_names: [Text; 2], instructions: [Instruction]) -> Bool {
   opaque
 
   lines = text.lines()
   server_names[0] != server_names[1]
+    and (every line in lines { not line.has('\r') })
     and (any line in lines { names_servers(words_on(line), server_names) })
     and (every at, line in lines {
       words = words_on(line)
