@@ -26,7 +26,9 @@
 - A line is refused if glibc skips it, or reads another name, number or member from it.
 - A pin holds every account on its server that has that name or that ID. `same` and `common` take
   only names, even those that look like numbers.
-- A line with a zero byte, a carriage return or a byte order mark is refused, as is NIS's `+` or `-`.
+- A line of an account file is refused if it has a zero byte or a carriage return, even in a comment,
+  or if it starts with a byte order mark or NIS's `+` or `-`.
+- merge.txt may have Windows line endings and a byte order mark, but no other carriage return.
 - A primary group that isn't in the server's group file is refused, since any group could come to
   have its number. A listed member who has no account only gets a warning.
 - Accounts that already share an ID on a server are refused unless merge.txt makes them the same.

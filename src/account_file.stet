@@ -134,6 +134,7 @@ pub fn read(kind: Kind, contents: [u8]) -> AccountFile {
 fn is_ignored(line: [u8]) -> Bool {
   claim result == is_blank_or_comment(line)
 
+  if line.has(0) or line.has('\r') { return false }
   first = line.find_where(byte => not byte.is_space()) else return true
   line[first] == '#'
 }

@@ -56,6 +56,7 @@ test "lines that glibc would guess at are reported" {
   expect flaw_in(:group, "-ops:x:7:") == :network_accounts
   expect flaw_in(:group, "ops:x:7:ann\r") == :stray_byte("a carriage return")
   expect flaw_in(:group, "\0ops:x:7:") == :stray_byte("a zero byte")
+  expect flaw_in(:group, "# teams\0ops:x:7:") == :stray_byte("a zero byte")
   expect flaw_in(:group, "\u{feff}ops:x:7:") == :stray_byte("a byte order mark")
 }
 

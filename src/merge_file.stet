@@ -95,6 +95,7 @@ pub fn parse(text: Str) -> MergeFile {
   claim if succeeds { says(text, result.server_names, result.instructions) }
 
   lines = text.lines()
+  refuse_if_any(stray_carriage_returns(lines))
   first = lines.find_where(line => not words_before_comment(line).is_empty()) else 0
   server_names = parse_servers(words_before_comment(lines.get(first) else "")) catch mistake {
     fail Refusal { reasons: [at_line(first + 1, mistake.message)] }
@@ -117,6 +118,20 @@ pub fn parse(text: Str) -> MergeFile {
 
   refuse_if_any(reasons)
   MergeFile { server_names, instructions }
+}
+
+// An editor shows one as the end of a line, but a comment would run on past it.
+fn stray_carriage_returns(lines: [Str]) -> List<Text> {
+  claim result.is_empty() == every line in lines { not line.has('\r') }
+
+  var reasons = List<Text>()
+  for at, line in lines {
+    if line.has('\r') {
+      reasons.push(at_line(at + 1, "the line has a carriage return in it"))
+    }
+  }
+
+  reasons
 }
 
 fn words_before_comment(line: Str) -> List<Str> {

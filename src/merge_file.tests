@@ -23,6 +23,11 @@ test "each kind of line is read, with its number" {
   }
 }
 
+test "a file that was saved on Windows reads the same" {
+  expect parse("\u{feff}servers a b\r\n# Keep this\r\npin user a:db\r\n")
+    == parse("servers a b\n# Keep this\npin user a:db\n")
+}
+
 fn mistakes(text: Str) -> List<Text> {
   _ = parse(text) catch refusal { return refusal.reasons }
   []
