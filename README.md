@@ -63,8 +63,7 @@ compared with each account's line.
   time on a model. The rules have to hold after each, and the summary, the tables and the headings
   have to say what the commands did.
 - the sample's commands, with the real usermod, groupmod, find, chown and chgrp, on copies and on
-  real files. A wrapper looks up the names for chown and chgrp. That script needs root or fakeroot,
-  and is skipped without.
+  real files. That needs root or fakeroot, and is skipped without.
 - the C code, which calls `fgetpwent_r` and `fgetgrent_r` in a sandbox
 
 100,000 users and as many groups on each server take about a second, and 200 MB.

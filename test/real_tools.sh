@@ -3,42 +3,10 @@
 # account files and on files made for each account. That tests what the planner assumes of them, such
 # as that groupmod takes its primary members along.
 set -eu
-PATH=$PATH:/usr/sbin
-if [ "$(id -u)" != 0 ] && [ -z "${FAKEROOTKEY:-}" ] && command -v fakeroot > /dev/null; then
-  exec fakeroot sh "$0"
-fi
-
-if [ "$(id -u)" != 0 ] || ! usermod --help 2>&1 | grep -q -- --prefix; then
-  echo "it needs root or fakeroot, and a usermod that has --prefix" > "$SKIP_FILE"
-  exit 0
-fi
+. "$(dirname "$0")/on_a_copy.sh"
 
 sample=$(dirname "$0")/../sample
 "$PROGRAM" "$sample" > plan
-
-# The plan's commands only ever reach the copy in $copy.
-usermod() { command usermod --prefix "$copy" "$@"; }
-
-# With --prefix, groupmod 4.13 looks for a GID that's in use in this machine's groups, and not in
-# the copy. So -o turns that off, and the loop below looks in the copy.
-groupmod() { command groupmod --prefix "$copy" -o "$@"; }
-
-# chown and chgrp would look a name up among this machine's accounts. So find gets wrappers, which
-# put in the copy's number for it and leave the other arguments as they are.
-mkdir wrappers
-for pair in chown:passwd chgrp:group; do
-  tool=${pair%:*}
-  cat > "wrappers/$tool" << END
-#!/bin/sh
-for word; do
-  id=\$(awk -F: -v name="\$word" '\$1 == name { print "+" \$3 }' "\$copy/etc/${pair#*:}")
-  shift
-  set -- "\$@" "\${id:-\$word}"
-done
-exec $(command -v "$tool") "\$@"
-END
-  chmod +x "wrappers/$tool"
-done
 
 ids() { grep -v '^#' "$copy/etc/$1" | cut -d: -f3; }
 
@@ -85,9 +53,9 @@ for server in atlas borealis; do
   memberships > before
   file_owners > owners_before
 
-  sed -n "/^Steps on $server\$/,/^\$/p" plan | grep '^       ' > commands
+  commands_on "$server" > commands
   while read -r command; do
-    (PATH=$PWD/wrappers:$PATH; eval "$command")
+    run "$command"
     for file in passwd group; do
       test -z "$(ids "$file" | sort | uniq -d)"
     done
