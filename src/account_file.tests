@@ -68,6 +68,12 @@ test "a name has to be one printable word, used once" {
   expect flaw_in(:group, "before:x:7:") == :repeated_name("before", 1)
 }
 
+test "a name can't be one that find reads as part of its own command" {
+  name = each(";", "\{}", "a\{}b")
+  expect flaw_in(:user, "{name}:x:7:7::/:") == :bad_name(name)
+  expect flaw_in(:group, "{name}:x:7:") == :bad_name(name)
+}
+
 test "a good line is reported if glibc drops it, or reads it differently" {
   Glibc.read_group.answer_next([])
   expect read(:group, "ops:x:7:\n").bad_lines == [BadLine { line: 1, flaw: :skipped_by_glibc }]
