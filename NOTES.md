@@ -20,8 +20,9 @@
 ## Other rules
 - An ID is plain decimal digits, from 0 to 4294967294.
 - A passwd line has exactly seven fields and a group line four, though glibc accepts other counts.
-- A name is UTF-8 with no space, comma or control character, and appears once in its file. The other
-  text fields may be in any encoding. merge.txt has to be UTF-8.
+- A name is UTF-8 with no space, comma or control character, and appears once in its file. It can't be
+  `;` or have `{}` in it, since find would misread it. The other text fields may be in any encoding.
+  merge.txt has to be UTF-8.
 - In a list of members, spaces before a name and empty places are skipped, as glibc skips them.
 - A line is refused if glibc skips it, or reads another name, number or member from it.
 - A pin holds every account on its server that has that name or that ID. `same` and `common` take

@@ -201,5 +201,8 @@ fn read_name(field: [u8]) -> Text {
     fail Flaw.bad_name(name)
   }
 
+  // find reads these as its own syntax, however they're quoted.
+  if name == ";" or name.contains("\{}") { fail Flaw.bad_name(name) }
+
   name
 }
