@@ -36,6 +36,20 @@ test "two names for one account move in one step" {
     """)
 }
 
+test "an account with many names doesn't widen everyone else's row" {
+  logins = List.filled_by(20, n => "ftp{n}")
+  accounts = logins.map(name => "{name}=500").join(" ")
+  same = logins.map(name => "a:{name}").join(" ")
+  text = report_for("db=5 {accounts}", "web=6", "same user {same}\nsame group {same}")
+  expect text.contains("""
+    Final numbers for users
+      UID  a   b
+        5  db  -
+        6  -   web
+      500  {logins.join(", ")}  -
+    """)
+}
+
 test "a group's spare is returned by a step that's numbered after the users'" {
   text = report_for("x=1 y=2", "x=2 y=1", "common users x y\ncommon groups x y")
   expect text.contains("  4. Move group y from 1 to 1000, a spare, until step 6\n")
