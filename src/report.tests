@@ -50,6 +50,31 @@ test "an account with many names doesn't widen everyone else's row" {
     """)
 }
 
+// `count` people on each server, and on one of them an account with that many names, or with one
+// name that long.
+fn plan_size(count: Size, server: Str, has_many_names: Bool, id: Int) -> Int {
+  names: List<Text> = if has_many_names {
+    List.filled_by(count, n => "ftp{n}")
+  } else {
+    ["x".repeat(count), "y"]
+  }
+
+  wide = names.map(name => " {name}={id}").join("")
+  same = names.map(name => "{server}:{name}").join(" ")
+  accounts = ["a", "b"].map(on => {
+    people = List.filled_by(count, n => "{on}{n}={1000 + n}").join(" ")
+    if on == server { people + wide } else { people + " db=500" }
+  })
+
+  report_for(accounts[0], accounts[1], "same user {same}\nsame group {same}").size
+}
+
+test "twice the input makes a plan about twice as long, however wide an account is" {
+  (server, has_many_names, id) = (each("a", "b"), each(false, true), each(500, 501))
+  expect plan_size(2000, server, has_many_names, id)
+    < plan_size(1000, server, has_many_names, id) * 22 / 10
+}
+
 test "a group's spare is returned by a step that's numbered after the users'" {
   text = report_for("x=1 y=2", "x=2 y=1", "common users x y\ncommon groups x y")
   expect text.contains("  4. Move group y from 1 to 1000, a spare, until step 6\n")
