@@ -41,6 +41,7 @@
   59999, skipping 60000 to 65535. Accounts that aren't in the files, such as LDAP's, aren't known.
 - The spare is the next such number from 1000 up. There's one for users and one for groups, which
   each cycle borrows in turn.
+- In the tables, a cell that's wider than 60 columns runs over, and doesn't widen the other rows.
 - Problems come in rounds, and all of a round's are listed: merge.txt's syntax, bad lines, missing
   primary groups, unknown accounts in merge.txt, and then conflicts.
 - A link in the folder that leads outside it isn't followed.

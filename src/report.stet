@@ -60,7 +60,28 @@ fn final_numbers(merge: Merge, kind: Kind, plan: SafePlan) -> Text {
     rows.push(["  {id}"] + cells)
   }
 
-  "Final numbers for {kind.name}s\n{unicode.format_table(rows, [:right])}"
+  "Final numbers for {kind.name}s\n{lined_up(rows)}"
+}
+
+// An account can have thousands of names. A cell that's wider than this runs over, and doesn't
+// make every other row as wide.
+const max_column_width = 60
+
+fn lined_up(rows: [List<Text>]) -> Text {
+  id_width = column_width(rows, 0)
+  first_width = column_width(rows, 1)
+  var text = ""
+  for row in rows {
+    id = unicode.pad_start(row[0], id_width)
+    text.add("{id}  {unicode.pad_end(row[1], first_width)}  {row[2]}\n")
+  }
+
+  text
+}
+
+fn column_width(rows: [List<Text>], column: Size) -> Int {
+  widths = rows.map(row => unicode.display_width(row[column]))
+  widths.filter(width => width <= max_column_width).max() else 0
 }
 
 // These are one owner's accounts on one server, so they have one ID between them.

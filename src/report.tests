@@ -24,6 +24,15 @@ test "servers that already agree get their numbers, and no steps" {
     """
 }
 
+test "columns line up by their width on a screen" {
+  expect report_for("rené=5 山田=6", "web=7", "").contains("""
+      UID  a     b
+        5  rené  -
+        6  山田  -
+        7  -     web
+    """)
+}
+
 test "two names for one account move in one step" {
   text = report_for("db=5", "x=5 y=5", "same user b:x b:y\nsame group b:x b:y")
   expect text.contains("  999  -   x, y (from 5)\n")
