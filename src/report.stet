@@ -10,11 +10,15 @@ import ./warnings
 const how_to_follow = """
   How to follow this plan
     - Set DISKS to the mount points of the server's own file systems: DISKS='/ /home /var'
-    - Stop the processes of the accounts that move, and add no accounts until you're done.
+    - Look for files that belong to no account: find $\{DISKS:?} -xdev -nouser -o -nogroup
+      Settle those first, or they'll go to whoever is moved to their number, even as a spare.
+    - Stop the processes of each user who moves, or who is in a group that moves, since a process
+      keeps its old numbers. Add no accounts until you're done.
     - Take a server's steps in order, as root. Either server can go first.
     - You can stop anywhere, but go on from that very command, and never past one that failed.
-    - chown and chgrp clear set-user-ID and set-group-ID bits, and don't touch ACLs or quotas.
-      Note those first, and put them back afterward.
+      Finish the step before you make a new plan, which wouldn't know of the files left behind.
+    - chown and chgrp clear set-user-ID and set-group-ID bits and file capabilities, and don't
+      touch ACLs or quotas. Note those first, and put them back afterward.
   """
 
 pub fn render(merge: Merge, plan: Plan) -> Text {
