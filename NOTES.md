@@ -8,6 +8,14 @@
   so it doesn't, even for root. The plan lists such names, and renames nothing.
 - **Can root or nobody move?** SPEC.md pins only what the administrator names, but the kernel gives
   0 and 65534 their meaning. So those two are always pinned, for users and for groups.
+- **Should a name that would cross servers stop the plan?** If atlas's `sudo` lists eve, who only has
+  an account on borealis, she gains sudo once the files are combined. So does a stranger who has a
+  member's name. SPEC.md only asks for numbers, so both get a warning and a plan. They could be refused.
+- **Should the plan help to combine the files?** It doesn't. If one person's primary groups differ, a
+  single passwd line can keep only one of them, and nothing warns of that.
+- **Should merge.txt be able to reserve an ID that's in neither file?** LDAP's accounts and stray files
+  may have one that the plan picks as a new number or a spare. A pin of such an ID is refused as a
+  mistake, and the plan only says to look for stray files first.
 
 ## What must always hold
 1. Two different people on a server never share an ID, wherever I stop.
@@ -43,5 +51,6 @@
   each cycle borrows in turn.
 - In the tables, a cell that's wider than 60 columns runs over, and doesn't widen the other rows.
 - Problems come in rounds, and all of a round's are listed: merge.txt's syntax, bad lines, missing
-  primary groups, unknown accounts in merge.txt, and then conflicts.
+  primary groups, unknown accounts in merge.txt, and then conflicts. Users' pins are only compared once
+  no users conflict on one server, and likewise for groups.
 - A link in the folder that leads outside it isn't followed.

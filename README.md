@@ -29,8 +29,8 @@ Put each server's `passwd` and `group` in a folder with its name, as in [sample/
 | `common users root nobody bob` | Each of these names is the same person on both servers. |
 | `pin user borealis:postgres atlas:34` | These accounts, given by name or by ID, can't move. |
 
-Write `group` or `groups` to say the same of groups. Accounts are different unless merge.txt says
-otherwise, even if they have the same name. IDs 0 and 65534 are always pinned.
+Write `group` or `groups` to say the same of groups. Only `pin` takes IDs. Accounts are different
+unless merge.txt says otherwise, even if they have the same name. IDs 0 and 65534 are always pinned.
 
 ## What's proved, and what isn't
 **Proved,** for any files and whatever the C code returns. src/main.stet ties these to the plan that's
@@ -39,16 +39,18 @@ handed to the printing code.
 | Rule | Where |
 |-|-|
 | No line vanishes. There's only a plan if each line of the four files is blank, a comment, or an account with the name, the ID, and the primary GID or the members that are written on it. There are no other accounts. | account_file, merge |
-| The plan covers all those accounts. It pins just those that merge.txt pins, with 0 and 65534, and makes two of them one person just if merge.txt's lines lead from one to the other. | merge_file, roster, owners |
+| The plan covers all those accounts. It pins just those whose name or ID is in a pin, with 0 and 65534, and makes two of them one person just if merge.txt's lines lead from one's name to the other's. | merge_file, roster, owners |
 | Two different people on a server never share an ID, after any number of steps, and nor do two groups. No step pools two IDs, or parts accounts that shared one. | safety |
 | A pinned account never moves, even for a while. | safety |
 | Each person and group ends with one number on both servers, which nobody else has. | safety |
-| After any number of steps, each user is in just the groups they started in, as a primary or a listed member. At the end, they're only in a group of the other server if merge.txt makes it the same as one of those. | membership |
+| After any number of steps, each user is in just the groups they started in, as a primary or a listed member. At the end, the GIDs that their own server gives them only match a group of the other server if merge.txt makes it the same as one of those. | membership |
 | A conflict is reported exactly if no plan could keep the three rules above on IDs, pins and final numbers. If there's none, the steps that are found keep them. | conflicts, numbering, ordering, plan |
 
 **Where the proofs stop:**
 - At a list of whole steps. They say nothing of the plan's text, or of stopping between one step's
   commands. They take it that a group's primary members follow it, as they do with groupmod.
+- Before the account files are combined, which the plan doesn't do. Members are listed by name, so a
+  name in one server's list could then let in someone from the other. The plan only warns of that.
 - At runs that finish. They don't rule out a crash or an endless search, which would print no plan.
 - At the bytes that were read. That the five paths are the right ones is only tested.
 
@@ -58,12 +60,13 @@ compared with each account's line.
 **Only tested:**
 - that good lines are accepted, that the planner finishes, and the wording of problems and warnings
 - that no other plan changes fewer IDs, against a search of every choice on small servers
-- which new numbers and spares are picked
+- which new numbers and spares are picked, and that a very wide account doesn't swell the tables
 - the plan's text. The commands for made-up servers, with IDs at each edge, are followed one at a
   time on a model. The rules have to hold after each, and the summary, the tables and the headings
   have to say what the commands did.
 - the sample's commands, with the real usermod, groupmod, find, chown and chgrp, on copies and on
-  real files. That needs root or fakeroot, and is skipped without.
+  real files, and the same for names with each punctuation mark. Those scripts need root or fakeroot,
+  and are skipped without.
 - the C code, which calls `fgetpwent_r` and `fgetgrent_r` in a sandbox
 
 100,000 users and as many groups on each server take about a second, and 200 MB.
