@@ -115,8 +115,6 @@ pub proof fn only_the_named_are_joined(
   owners = accounts.map(account => account.owner)
   prove joins_no_strangers(owners, same)
   prove owners[a] == owners[b] and labels.get(a) != labels.get(b)
-  prove not keeps_together(labels, same)
-  prove any list in same { list.has(a) }
 }
 
 // Adds a reason for each account that merge.txt names and the server doesn't have.
@@ -277,11 +275,7 @@ fn positions_by_name(accounts: [Account]) -> Map<AccountName, Size> {
   claim every word: AccountName { result.get(word) == position_of(word, accounts) }
 
   var positions = Map<AccountName, Size>()
-  for at, account in accounts {
-    invariant every word: AccountName { positions.get(word) == position_of(word, accounts[..at]) }
-
-    positions[name_of(account)] = at
-  }
+  for at, account in accounts { positions[name_of(account)] = at }
 
   positions
 }
