@@ -28,6 +28,7 @@ claim never uses Stdout except [io.write_stdout, cli.read, cli.report]
 
 // With that plan, everyone ends up in the groups they started in, and in no others.
 claim before report.render(loaded, made) { membership.is_kept(loaded, made) }
+claim before report.render(loaded, made) { membership.combining_lets_nobody_in(loaded, made) }
 
 fn plan_for(folder: Path) -> Text {
   loaded = merge.load(folder)

@@ -66,6 +66,32 @@ pub spec fn is_kept(merge: Merge, plan: Plan) -> Bool {
   }
 }
 
+// At the end, logging in to one of the two servers gives this UID this GID.
+spec fn ends_with_gid(uid: Int, gid: Int, merge: Merge, plan: Plan) -> Bool {
+  any server: Server {
+    machine = merge.machine(server)
+    any user in machine.users {
+      number_after(server, user.id, plan.users.steps, plan.users.steps.size) == uid
+        and has_gid(user, gid, machine.groups, server, plan.groups.steps, plan.groups.steps.size)
+    }
+  }
+}
+
+// Once the files are combined, a list lets in each user of either server who has one of its names.
+// That gives no UID a GID that it didn't have anyway.
+pub spec fn combining_lets_nobody_in(merge: Merge, plan: Plan) -> Bool {
+  every server: Server {
+    every group in merge.machine(server).groups {
+      gid = number_after(server, group.id, plan.groups.steps, plan.groups.steps.size)
+      every user in plan.users.accounts {
+        if group.members.has(user.name) {
+          ends_with_gid(id_after(user, plan.users.steps, plan.users.steps.size), gid, merge, plan)
+        }
+      }
+    }
+  }
+}
+
 pub proof fn everyone_keeps_their_groups(merge: Merge, plan: Plan) {
   require plan.is_for(merge), every machine in merge.machines { machine.has_primary_groups() }
   claim is_kept(merge, plan)

@@ -65,14 +65,44 @@ fn made_up_rows(edit rng: random.Rng, server: Str, is_group: Bool, pool: [Int]) 
 }
 
 fn made_up_world(seed: u64, pool: [Int]) -> World {
-  var rng = random.new(seed), world = World {}
+  var rng = random.new(seed), rows = List<Row>()
+  for server in ["a", "b"] {
+    for is_group in [false, true] { rows.append(made_up_rows(edit rng, server, is_group, pool)) }
+  }
+
+  world_of(edit rng, rows)
+}
+
+const few_names: List<Text> = ["ann", "bob", "cy", "di", "eve", "flo"]
+
+// Three owners share a few names, so most have several, which may be someone else's on the other
+// server. A list may also have names with no account on its server, and the same name twice.
+fn tangled_world(seed: u64) -> World {
+  var rng = random.new(seed), rows = List<Row>()
   for server in ["a", "b"] {
     for is_group in [false, true] {
-      world.rows.append(made_up_rows(edit rng, server, is_group, pool))
+      var names = copy few_names, ids = [1000, 1001, 1002]
+      rng.shuffle(edit names)
+      rng.shuffle(edit ids)
+      for name in names[..1 + rng.below(names.size)] {
+        who = rng.below(ids.size)
+        rows.push(Row { server, is_group, name, who, id: ids[who] })
+      }
     }
   }
 
-  world.file_ids = world.rows.map(row => row.id)
+  var world = world_of(edit rng, rows)
+  for edit row in world.rows {
+    while row.is_group and rng.below(3) == 0 {
+      row.members.push(few_names[rng.below(few_names.size)])
+    }
+  }
+
+  world
+}
+
+fn world_of(edit rng: random.Rng, rows: [Row]) -> World {
+  var world = World { rows, file_ids: rows.map(row => row.id) }
   for at in 0..world.rows.size {
     world.add_instructions(edit rng, at)
     world.add_memberships(edit rng, at)
@@ -178,6 +208,16 @@ fn World.groups_of(self, user: Size, servers: [Str]) -> Set<Int> {
   gids = @gids_of(user)
   groups = @rows.filter(row => row.is_group and gids.has(row.id) and servers.has(row.server))
   Set.of(groups.map(group => group.who))
+}
+
+// The groups that any of a person's accounts is in, on its own server.
+fn World.groups_of_person(self, who: Int) -> Set<Int> {
+  var groups = Set<Int>()
+  for at, row in @rows {
+    if not row.is_group and row.who == who { groups.add_all(@groups_of(at, [row.server])) }
+  }
+
+  groups
 }
 
 fn expect_safe_to_stop(start: World, now: World) {
@@ -348,26 +388,84 @@ fn World.has_conflicting_pins(self) -> Bool {
   pinned.any(x => pinned.any(y => x.is_group == y.is_group and (x.id == y.id) != (x.who == y.who)))
 }
 
+// A name in the list of the group at this position, which would let in someone new.
+data Intrusion { group: Size, name: Text, problem: Text }
+
+fn World.intrusions(self) -> List<Intrusion> {
+  var found = List<Intrusion>()
+  for at, group in @rows {
+    line = @rows[..=at].count(row => row.is_beside(group))
+    for name in Set.of(group.members) {
+      user = @rows.first_where(
+        row => not row.is_group and row.server != group.server and row.name == name
+      ) else continue
+      if @groups_of_person(user.who).has(group.who) { continue }
+      problem = "{group.server}/group:{line}: {group.name} lists {name}, "
+        + "which would let {user.server}:{name} in"
+      found.push(Intrusion { group: at, name, problem })
+    }
+  }
+
+  found
+}
+
+// Takes each name that's rightly refused off its list, until there's a plan. Returns how many went.
+fn World.settle_lists(edit self) -> Int {
+  var settled = 0
+  loop {
+    intrusions = @intrusions()
+    if intrusions.is_empty() { return settled }
+    result = run_command("in")
+    expect result.exit_code == 1 and result.stdout == ""
+    expect result.stderr.lines().map(line => copy line.cut_text(". ").0)
+      == intrusions.map(intrusion => intrusion.problem)
+        + ["renumber: no plan, because of {intrusions.size.with_noun("problem")}"]
+
+    for intrusion in intrusions {
+      @rows[intrusion.group].members.retain(name => name != intrusion.name)
+    }
+
+    settled += intrusions.size
+    @write_files()
+  }
+}
+
+data Tally { refusals: Int = 0, settled_names: Int = 0, plans_with_spares: Int = 0 }
+
+fn Tally.walk_through(edit self, take made_up: World) {
+  var world = made_up
+  world.write_files()
+  if world.has_conflicting_pins() {
+    result = run_command("in")
+    expect result.exit_code == 1
+      and result.stdout == ""
+      and result.stderr.starts_with("conflicting pins: ")
+    @refusals += 1
+    return
+  }
+
+  @settled_names += world.settle_lists()
+  result = run_command("in")
+  expect result.exit_code == 0
+  follow(world, result.stdout)
+  if result.stdout.contains("a spare") { @plans_with_spares += 1 }
+}
+
 test "every rule holds after every printed command, and the plan says what they do" with scenarios {
   pool = each(number_pools)
-  var refusals = 0, plans_with_spares = 0
+  var tally = Tally {}
   scenarios.run(main.main, autostart: false, () => {
-    for seed in 0..200 {
-      world = made_up_world(u64(seed), pool)
-      world.write_files()
-      result = run_command("in")
-      if world.has_conflicting_pins() {
-        expect result.exit_code == 1
-          and result.stdout == ""
-          and result.stderr.starts_with("conflicting pins: ")
-        refusals += 1
-      } else {
-        expect result.exit_code == 0
-        follow(world, result.stdout)
-        if result.stdout.contains("a spare") { plans_with_spares += 1 }
-      }
-    }
+    for seed in 0..200 { tally.walk_through(made_up_world(u64(seed), pool)) }
   })
 
-  expect refusals >= 10 and plans_with_spares >= 10
+  expect tally.refusals >= 10 and tally.plans_with_spares >= 10
+}
+
+test "the rules hold however the two servers' names are tangled" with scenarios {
+  var tally = Tally {}
+  scenarios.run(main.main, autostart: false, () => {
+    for seed in 0..300 { tally.walk_through(tangled_world(u64(seed))) }
+  })
+
+  expect tally.settled_names >= 100
 }
