@@ -8,9 +8,6 @@
   so it doesn't, even for root. The plan lists such names, and renames nothing.
 - **Can root or nobody move?** SPEC.md pins only what the administrator names, but the kernel gives
   0 and 65534 their meaning. So those two are always pinned, for users and for groups.
-- **Should a name that would cross servers stop the plan?** If atlas's `sudo` lists eve, who only has
-  an account on borealis, she gains sudo once the files are combined. So does a stranger who has a
-  member's name. SPEC.md only asks for numbers, so both get a warning and a plan. They could be refused.
 - **Should the plan help to combine the files?** It doesn't. If one person's primary groups differ, a
   single passwd line can keep only one of them, and nothing warns of that.
 - **Should merge.txt be able to reserve an ID that's in neither file?** LDAP's accounts and stray files
@@ -24,6 +21,7 @@
 4. At the end, each person has one number on both servers, and nobody else has it. So does each group.
 5. No line of my files vanishes: it's an account, a comment or blank, or else I'm told what's wrong.
 6. Nobody is moved without need.
+7. If I get a plan, no name in either server's member lists lets anyone into a group that they weren't in.
 
 ## Other rules
 - An ID is plain decimal digits, from 0 to 4294967294.
@@ -39,7 +37,13 @@
   or if it starts with a byte order mark or NIS's `+` or `-`.
 - merge.txt may have Windows line endings and a byte order mark, but no other carriage return.
 - A primary group that isn't in the server's group file is refused, since any group could come to
-  have its number. A listed member who has no account only gets a warning.
+  have its number.
+- A listed name is refused if the other server has a user of that name, and that person isn't in the
+  group already: none of their accounts is a listed or primary member, on its own server, of that
+  group or of one that merge.txt makes the same. Otherwise a listed name with no account only gets a
+  warning.
+- There's one such problem for each name on each line of a group file, the first server's first. So a
+  group with two names gets two if both its lines list the name, since both need mending.
 - Accounts that already share an ID on a server are refused unless merge.txt makes them the same.
   Then they move in one step, and count as one when the fewest moves are chosen.
 - Rule 3 is about each server's own groups. Making two servers' groups the same joins their members
@@ -51,6 +55,6 @@
   each cycle borrows in turn.
 - In the tables, a cell that's wider than 60 columns runs over, and doesn't widen the other rows.
 - Problems come in rounds, and all of a round's are listed: merge.txt's syntax, bad lines, missing
-  primary groups, unknown accounts in merge.txt, and then conflicts. Users' pins are only compared once
-  no users conflict on one server, and likewise for groups.
+  primary groups, unknown accounts in merge.txt, conflicts, and then names that would let someone in.
+  Users' pins are only compared once no users conflict on one server, and likewise for groups.
 - A link in the folder that leads outside it isn't followed.

@@ -32,6 +32,9 @@ Put each server's `passwd` and `group` in a folder with its name, as in [sample/
 Write `group` or `groups` to say the same of groups. Only `pin` takes IDs. Accounts are different
 unless merge.txt says otherwise, even if they have the same name. IDs 0 and 65534 are always pinned.
 
+Members are listed by name, so a list on one server could let in a user of the other once the files
+are combined. If that person isn't in the group already, there's no plan until you've settled it.
+
 ## What's proved, and what isn't
 **Proved,** for any files and whatever the C code returns. src/main.stet ties these to the plan that's
 handed to the printing code.
@@ -44,13 +47,12 @@ handed to the printing code.
 | A pinned account never moves, even for a while. | safety |
 | Each person and group ends with one number on both servers, which nobody else has. | safety |
 | After any number of steps, each user is in just the groups they started in, as a primary or a listed member. At the end, the GIDs that their own server gives them only match a group of the other server if merge.txt makes it the same as one of those. | membership |
+| Once the files are combined, no name in either server's member lists gives anyone a GID that they wouldn't get by logging in to one of the servers. Lists are only refused if a name would let someone from the other server into a group that they aren't in. | intruders, plan, membership |
 | A conflict is reported exactly if no plan could keep the three rules above on IDs, pins and final numbers. If there's none, the steps that are found keep them. | conflicts, numbering, ordering, plan |
 
 **Where the proofs stop:**
 - At a list of whole steps. They say nothing of the plan's text, or of stopping between one step's
   commands. They take it that a group's primary members follow it, as they do with groupmod.
-- Before the account files are combined, which the plan doesn't do. Members are listed by name, so a
-  name in one server's list could then let in someone from the other. The plan only warns of that.
 - At runs that finish. They don't rule out a crash or an endless search, which would print no plan.
 - At the bytes that were read. That the five paths are the right ones is only tested.
 
@@ -59,6 +61,7 @@ compared with each account's line.
 
 **Only tested:**
 - that good lines are accepted, that the planner finishes, and the wording of problems and warnings
+- that every name that would let someone in is reported, once for each line and in order
 - that no other plan changes fewer IDs, against a search of every choice on small servers
 - which new numbers and spares are picked, and that a very wide account doesn't swell the tables
 - the plan's text. The commands for made-up servers, with IDs at each edge, are followed one at a

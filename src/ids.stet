@@ -13,6 +13,10 @@ pub table Kind | id_name: Str | file_name: Str {
 
 pub type Server = first | second
 
+pub fn Server.other(self) -> Server {
+  if self is :first { :second } else { :first }
+}
+
 // A user or a group on one server. Accounts with the same `owner` are the same person, or the same
 // group.
 pub data Account { server: Server, name: Text, id: Id, owner: Size, is_pinned: Bool = false }

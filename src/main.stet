@@ -34,6 +34,7 @@ fn plan_for(folder: Path) -> Text {
   loaded = merge.load(folder)
   made = plan.for_merge(loaded)
   proof membership.everyone_keeps_their_groups(loaded, made)
+  proof membership.nobody_is_let_in(loaded, made)
   report.render(loaded, made)
 }
 

@@ -83,6 +83,7 @@ test "a pinned ID stays, even if another account has that number for its name" w
   with_servers(() => {
     write_file("in/merge.txt", "servers a b\npin user b:1000")
     write_file("in/b/passwd", "db:x:1000:60::/:\n1000:x:2000:60::/:\n")
+    write_file("in/b/group", "staff:x:60:\n")
     result = run_command("in")
     expect result.exit_code == 0 and result.stdout.contains("  b: move 0 of 2 users ")
   })

@@ -4,6 +4,7 @@
 // number, and its list of names stays as it is. test/real_tools.sh tries that on the real one.
 import ./account_file { Entry }
 import ./ids { Account, Server, Step }
+import ./intruders { has_intruder, is_in, is_member }
 import ./merge { Machine, Merge }
 import ./plan { Plan }
 import ./roster { lists_everyone, stands_for }
@@ -108,4 +109,49 @@ proof fn on_one_server(machine: Machine, server: Server, plan: SafePlan) {
 
   claim keeps_groups(machine, server, plan)
   claim joins_only_same_groups(machine, server, plan)
+}
+
+pub proof fn nobody_is_let_in(merge: Merge, plan: Plan) {
+  require plan.is_for(merge), merge.has_distinct_logins()
+  require not has_intruder(merge, plan.users.accounts, plan.groups.accounts)
+  claim combining_lets_nobody_in(merge, plan)
+
+  roster.has_just_the_entries(plan.users.accounts, merge, :user)
+  roster.has_just_the_entries(plan.groups.accounts, merge, :group)
+  users = plan.users.accounts
+  groups = plan.groups.accounts
+  prove every user in users {
+    every group in groups {
+      if user.server == group.server
+          and is_member(user.name, group.id, merge.machine(user.server)) {
+        ends_with_gid(
+          id_after(user, plan.users.steps, plan.users.steps.size),
+          id_after(group, plan.groups.steps, plan.groups.steps.size),
+          merge,
+          plan,
+        )
+      }
+    }
+  }
+
+  prove every user in users {
+    every group in groups {
+      if is_in(user.owner, group.owner, merge, users, groups) {
+        ends_with_gid(
+          id_after(user, plan.users.steps, plan.users.steps.size),
+          id_after(group, plan.groups.steps, plan.groups.steps.size),
+          merge,
+          plan,
+        )
+      }
+    }
+  }
+
+  prove every user in users {
+    every group in groups {
+      if intruders.is_listed(user.name, group.id, merge.machine(group.server)) {
+        is_in(user.owner, group.owner, merge, users, groups)
+      }
+    }
+  }
 }

@@ -29,6 +29,10 @@ pub spec fn Machine.has_primary_groups(self) -> Bool {
   }
 }
 
+pub spec fn Merge.has_distinct_logins(self) -> Bool {
+  every machine in @machines { machine.users.all_distinct(user => user.name) }
+}
+
 fn merge_path(folder: Path) -> Path { "{folder}/merge.txt" }
 
 fn account_path(folder: Path, server_name: Str, kind: Kind) -> Path {
@@ -66,6 +70,8 @@ pub fn load(folder: Path) -> Merge {
   claim if succeeds {
     every machine in result.machines { machine.has_primary_groups() }
   }
+
+  claim if succeeds { result.has_distinct_logins() }
 
   wishes = merge_file.parse(io.read_text(merge_path(folder)))
   var reasons = List<Text>()

@@ -1,6 +1,7 @@
 // Plans the users and the groups of both servers, or explains why that can't be done.
 import ./conflicts
 import ./ids { Account, Kind, is_free_of_conflicts, refuse_if_any }
+import ./intruders { has_intruder }
 import ./merge { Merge }
 import ./numbering
 import ./ordering
@@ -30,13 +31,24 @@ spec fn is_cause_to_refuse(accounts: [Account], merge: Merge, kind: Kind) -> Boo
 }
 
 pub fn for_merge(merge: Merge) -> Plan {
+  proved require merge.has_distinct_logins()
   claim if succeeds { result.is_for(merge) }
+  claim if succeeds {
+    not has_intruder(merge, result.users.accounts, result.groups.accounts)
+  }
 
-  // It only refuses for a conflict, or an account that doesn't exist.
+  // It only refuses for a conflict, an account that doesn't exist, or a name that lets someone in.
   claim if fails {
-    any accounts: List<Account> {
+    (any accounts: List<Account> {
       is_cause_to_refuse(accounts, merge, :user) or is_cause_to_refuse(accounts, merge, :group)
-    }
+    })
+      or any users: List<Account> {
+        any groups: List<Account> {
+          is_roster_of(users, merge, :user)
+            and is_roster_of(groups, merge, :group)
+            and has_intruder(merge, users, groups)
+        }
+      }
   }
 
   var reasons = List<Text>()
@@ -44,6 +56,7 @@ pub fn for_merge(merge: Merge) -> Plan {
   groups = Roster.new(merge, :group, edit reasons)
   refuse_if_any(reasons)
   refuse_if_any(conflicts.explain(merge, users) + conflicts.explain(merge, groups))
+  refuse_if_any(intruders.explain(merge, users.accounts, groups.accounts))
   Plan { users: make(users.accounts), groups: make(groups.accounts) }
 }
 

@@ -28,6 +28,22 @@ pub spec fn lists_everyone(accounts: [Account], merge: Merge, kind: Kind) -> Boo
     and (every at, entry in second { stands_for(accounts[first.size + at], :second, entry) })
 }
 
+// The accounts on this server are just these entries.
+pub spec fn has_entries(accounts: [Account], server: Server, entries: [Entry]) -> Bool {
+  (every entry in entries {
+    any account in accounts { stands_for(account, server, entry) }
+  })
+    and every account in accounts {
+      account.server != server or any entry in entries { stands_for(account, server, entry) }
+    }
+}
+
+pub proof fn has_just_the_entries(accounts: [Account], merge: Merge, kind: Kind) {
+  require lists_everyone(accounts, merge, kind)
+  claim has_entries(accounts, :first, merge.machines[0].entries(kind))
+  claim has_entries(accounts, :second, merge.machines[1].entries(kind))
+}
+
 spec fn has_name(account: Account, word: AccountName) -> Bool {
   account.server == word.server and account.name == word.name
 }

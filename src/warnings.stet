@@ -24,7 +24,7 @@ fn namesakes(merge: Merge, kind: Kind, accounts: [Account]) -> List<Text> {
   warnings
 }
 
-// After the merge, such a name would let in someone from the other server.
+// Such a name lets in nobody new, or there would be no plan, but it would let in a later user.
 fn unknown_members(merge: Merge, server: Server) -> List<Text> {
   machine = merge.machine(server)
   user_names = Set.of(machine.users.map(user => user.name))
