@@ -364,6 +364,32 @@ fn expect_new_numbers(start: World, end: World, moves: [Move], is_group: Bool) {
   }
 }
 
+// The first line of its server's file that has the user's primary GID.
+fn World.primary_group(self, user: Size) -> Row {
+  @rows.first_where(
+    row => row.is_group and row.server == @rows[user].server and row.id == @primary_gids[user]
+  ) else panic("every user has a primary group")
+}
+
+// Compares each account on a with each of that person's on b.
+fn World.primary_group_warnings(self) -> List<Text> {
+  users = @primary_gids.keys()
+  var warned = Set<Int>(), lines = List<Text>()
+  for on_a in users.filter(at => @rows[at].server == "a") {
+    for on_b in users.filter(at => @rows[at].server == "b" and @rows[at].who == @rows[on_a].who) {
+      (first, second) = (@primary_group(on_a), @primary_group(on_b))
+      if first.who == second.who or warned.has(@rows[on_a].who) { continue }
+      warned.add(@rows[on_a].who)
+      lines.push(
+        "  - a:{@rows[on_a].name} and b:{@rows[on_b].name} have different primary groups, "
+          + "a:{first.name} and b:{second.name}. A combined passwd can keep only one."
+      )
+    }
+  }
+
+  lines
+}
+
 fn follow(start: World, plan: Str) {
   var now = copy start, summary = List<Text>(), all_moves = List<Move>()
   for server in ["a", "b"] {
@@ -376,6 +402,9 @@ fn follow(start: World, plan: Str) {
 
   expect_finished(start, now)
   expect section(plan, "Renumbering plan for a and b") == summary
+  warnings = section(plan, "Check these first")
+  expect warnings
+    == warnings.filter(line => not line.contains("primary")) + start.primary_group_warnings()
   for is_group in [false, true] {
     printed = section(plan, "Final numbers for {noun(is_group)}s")
     expect printed.map(line => line.words().list().join(" ")) == table_lines(start, now, is_group)
