@@ -8,8 +8,7 @@
   so it doesn't, even for root. The plan lists such names, and renames nothing.
 - **Can root or nobody move?** SPEC.md pins only what the administrator names, but the kernel gives
   0 and 65534 their meaning. So those two are always pinned, for users and for groups.
-- **Should the plan help to combine the files?** It doesn't. If one person's primary groups differ, a
-  single passwd line can keep only one of them, and nothing warns of that.
+- **Should the plan help to combine the files?** It doesn't.
 - **Should merge.txt be able to reserve an ID that's in neither file?** LDAP's accounts and stray files
   may have one that the plan picks as a new number or a spare. A pin of such an ID is refused as a
   mistake, and the plan only says to look for stray files first.
@@ -22,6 +21,7 @@
 5. No line of my files vanishes: it's an account, a comment or blank, or else I'm told what's wrong.
 6. Nobody is moved without need.
 7. If I get a plan, no name in either server's member lists lets anyone into a group that they weren't in.
+8. I'm warned of every person whose primary groups differ between the servers, and of nobody else's.
 
 ## Other rules
 - An ID is plain decimal digits, from 0 to 4294967294.
@@ -44,6 +44,11 @@
   warning.
 - There's one such problem for each name on each line of a group file, the first server's first. So a
   group with two names gets two if both its lines list the name, since both need mending.
+- Two primary groups differ unless merge.txt makes them the same, whatever their names and GIDs. A
+  person gets one warning. It names their first account on the first server whose primary group
+  differs from that of any of theirs on the second, and the first of those. A group with several names
+  goes by the first in its file. These come after the other warnings, in the order of the first
+  server's passwd, by the account that's named.
 - Accounts that already share an ID on a server are refused unless merge.txt makes them the same.
   Then they move in one step, and count as one when the fewest moves are chosen.
 - Rule 3 is about each server's own groups. Making two servers' groups the same joins their members

@@ -34,6 +34,7 @@ unless merge.txt says otherwise, even if they have the same name. IDs 0 and 6553
 
 Members are listed by name, so a list on one server could let in a user of the other once the files
 are combined. If that person isn't in the group already, there's no plan until you've settled it.
+If a person's primary groups differ, the plan warns you, since a combined passwd can keep only one.
 
 ## What's proved, and what isn't
 **Proved,** for any files and whatever the C code returns. src/main.stet ties these to the plan that's
@@ -48,6 +49,7 @@ handed to the printing code.
 | Each person and group ends with one number on both servers, which nobody else has. | safety |
 | After any number of steps, each user is in just the groups they started in, as a primary or a listed member. At the end, the GIDs that their own server gives them only match a group of the other server if merge.txt makes it the same as one of those. | membership |
 | Once the files are combined, no name in either server's member lists gives anyone a GID that they wouldn't get by logging in to one of the servers. Lists are only refused if a name would let someone from the other server into a group that they aren't in. | intruders, plan, membership |
+| The search for people whose primary groups differ between the servers finds each of them once, and nobody else. Printing their warnings is only tested. | primary_groups |
 | A conflict is reported exactly if no plan could keep the three rules above on IDs, pins and final numbers. If there's none, the steps that are found keep them. | conflicts, numbering, ordering, plan |
 
 **Where the proofs stop:**
@@ -62,6 +64,8 @@ compared with each account's line.
 **Only tested:**
 - that good lines are accepted, that the planner finishes, and the wording of problems and warnings
 - that every name that would let someone in is reported, once for each line and in order
+- that each person whose primary groups differ gets a warning, which accounts and groups it names, and
+  the order of those warnings
 - that no other plan changes fewer IDs, against a search of every choice on small servers
 - which new numbers and spares are picked, and that a very wide account doesn't swell the tables
 - the plan's text. The commands for made-up servers, with IDs at each edge, are followed one at a

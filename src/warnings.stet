@@ -1,11 +1,13 @@
-// Finds what's wrong with names, which a plan for numbers leaves for the administrator to settle.
+// Finds what a plan for numbers leaves for the administrator to settle.
 import ./ids { Account, Kind, Server }
 import ./merge { Merge }
 import ./plan { Plan }
+import ./primary_groups { Mismatch }
 
 pub fn find(merge: Merge, plan: Plan) -> List<Text> {
   Kind.all.flat_map(kind => namesakes(merge, kind, plan.of(kind).accounts))
     + Server.all.flat_map(server => unknown_members(merge, server))
+    + primary_groups.mismatches(merge, plan).map(mismatch => two_primary_groups(merge, mismatch))
 }
 
 // These may be a line that's missing from merge.txt.
@@ -40,4 +42,12 @@ fn unknown_members(merge: Merge, server: Server) -> List<Text> {
   }
 
   warnings
+}
+
+fn two_primary_groups(merge: Merge, mismatch: Mismatch) -> Text {
+  Mismatch { first, second } = mismatch
+  a = merge.machine(:first).name
+  b = merge.machine(:second).name
+  "{a}:{first.name} and {b}:{second.name} have different primary groups, "
+    + "{a}:{first.group_name} and {b}:{second.group_name}. A combined passwd can keep only one."
 }
