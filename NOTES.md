@@ -1,17 +1,7 @@
 # Notes
 
 ## Open questions
-- **Can one person have two IDs on one server?** The plan would have to pool their files, which
-  can't be undone, and pooling two groups would give each the other's members. So a `same` line that
-  asks for it is refused, with an explanation.
-- **Does the same name on both servers mean the same person?** SPEC.md has the administrator say so,
-  so it doesn't, even for root. The plan lists such names, and renames nothing.
-- **Can root or nobody move?** SPEC.md pins only what the administrator names, but the kernel gives
-  0 and 65534 their meaning. So those two are always pinned, for users and for groups.
-- **Should the plan help to combine the files?** It doesn't.
-- **Should merge.txt be able to reserve an ID that's in neither file?** LDAP's accounts and stray files
-  may have one that the plan picks as a new number or a spare. A pin of such an ID is refused as a
-  mistake, and the plan only says to look for stray files first.
+None.
 
 ## What must always hold
 1. Two different people on a server never share an ID, wherever I stop.
@@ -24,11 +14,18 @@
 8. I'm warned of every person whose primary groups differ between the servers, and of nobody else's.
 
 ## Other rules
+- One person with two IDs on one server is refused, and so is one group, since their files or members
+  would be pooled for good.
+- A shared name is only one person, or one group, if merge.txt says so, even for root. The plan warns of
+  other namesakes, and renames nothing.
+- 0 and 65534 are always pinned, for users and for groups.
+- For now, the plan doesn't combine the files, and doesn't know of IDs that are in neither file, such
+  as LDAP's. A pin of such an ID is refused.
 - An ID is plain decimal digits, from 0 to 4294967294.
 - A passwd line has exactly seven fields and a group line four, though glibc accepts other counts.
 - A name is UTF-8 with no space, comma or control character, and appears once in its file. It can't be
   `;` or have `{}` in it, since find would misread it. The other text fields may be in any encoding.
-  merge.txt has to be UTF-8.
+  Names have no length limit. merge.txt has to be UTF-8.
 - In a list of members, spaces before a name and empty places are skipped, as glibc skips them.
 - A line is refused if glibc skips it, or reads another name, number or member from it.
 - A pin holds every account on its server that has that name or that ID. `same` and `common` take
@@ -55,7 +52,7 @@
   once the servers are merged.
 - A new number is one that neither server uses. For an account below 1000 it's the highest free one
   from 999 down to 100. Otherwise, or if those run out, it follows the highest in use from 1000 to
-  59999, skipping 60000 to 65535. Accounts that aren't in the files, such as LDAP's, aren't known.
+  59999, skipping 60000 to 65535.
 - The spare is the next such number from 1000 up. There's one for users and one for groups, which
   each cycle borrows in turn.
 - In the tables, a cell that's wider than 60 columns runs over, and doesn't widen the other rows.

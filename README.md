@@ -36,9 +36,14 @@ Members are listed by name, so a list on one server could let in a user of the o
 are combined. If that person isn't in the group already, there's no plan until you've settled it.
 If a person's primary groups differ, the plan warns you, since a combined passwd can keep only one.
 
+## Limits
+- The plan doesn't combine the two servers' files. It leaves them with numbers that agree, and you join them.
+- It doesn't know of IDs that are in neither server's files, such as LDAP's, so it may pick one as a
+  new number or a spare. Check the plan's numbers against those yourself.
+
 ## What's proved, and what isn't
-**Proved,** for any files and whatever the C code returns. src/main.stet ties these to the plan that's
-handed to the printing code.
+**Proved,** for any files and whatever the C code returns. src/main.stet ties the rules about a plan
+to the one that's handed to the printing code.
 
 | Rule | Where |
 |-|-|
@@ -55,6 +60,8 @@ handed to the printing code.
 **Where the proofs stop:**
 - At a list of whole steps. They say nothing of the plan's text, or of stopping between one step's
   commands. They take it that a group's primary members follow it, as they do with groupmod.
+- At member lists, once the files are combined. They take it that you keep every name and list as it is,
+  and don't cover the primary group that a combined passwd drops, or namesakes that you join by hand.
 - At runs that finish. They don't rule out a crash or an endless search, which would print no plan.
 - At the bytes that were read. That the five paths are the right ones is only tested.
 
