@@ -53,7 +53,7 @@ to the one that's handed to the printing code.
 | A pinned account never moves, even for a while. | safety |
 | Each person and group ends with one number on both servers, which nobody else has. | safety |
 | After any number of steps, each user is in just the groups they started in, as a primary or a listed member. At the end, the GIDs that their own server gives them only match a group of the other server if merge.txt makes it the same as one of those. | membership |
-| Once the files are combined, no name in either server's member lists gives anyone a GID that they wouldn't get by logging in to one of the servers. Lists are only refused if a name would let someone from the other server into a group that they aren't in. | intruders, plan, membership |
+| Once the files are combined, no name in either server's member lists gives anyone a GID that they wouldn't get by logging in to one of the servers. Well-formed lists are only refused if a name would let someone from the other server into a group that they aren't in. | intruders, plan, membership |
 | The search for people whose primary groups differ between the servers finds each of them once, and nobody else. Printing their warnings is only tested. | primary_groups |
 | A conflict is reported exactly if no plan could keep the three rules above on IDs, pins and final numbers. If there's none, the steps that are found keep them. | conflicts, numbering, ordering, plan |
 

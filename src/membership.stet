@@ -120,6 +120,8 @@ pub proof fn nobody_is_let_in(merge: Merge, plan: Plan) {
   roster.has_just_the_entries(plan.groups.accounts, merge, :group)
   users = plan.users.accounts
   groups = plan.groups.accounts
+
+  // A member gets the group's GID on their own server.
   prove every user in users {
     every group in groups {
       if user.server == group.server
@@ -134,6 +136,7 @@ pub proof fn nobody_is_let_in(merge: Merge, plan: Plan) {
     }
   }
 
+  // A person ends with one UID and a group with one GID, so any of their accounts will do.
   prove every user in users {
     every group in groups {
       if is_in(user.owner, group.owner, merge, users, groups) {
@@ -147,6 +150,7 @@ pub proof fn nobody_is_let_in(merge: Merge, plan: Plan) {
     }
   }
 
+  // And whoever has a listed name is in the group already, whichever server they're on.
   prove every user in users {
     every group in groups {
       if intruders.is_listed(user.name, group.id, merge.machine(group.server)) {
