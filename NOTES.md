@@ -12,15 +12,18 @@ None.
 6. Nobody is moved without need.
 7. If I get a plan, no name in either server's member lists lets anyone into a group that they weren't in.
 8. I'm warned of every person whose primary groups differ between the servers, and of nobody else's.
+9. Every account is in the combined files under its final name and number, and no name has two lines in a file.
+10. In the combined files every login keeps every group it had, and no person gains a group that they weren't
+    in on either server.
+11. Wherever I stop, no two users on a server share a name, and nor do two groups.
 
 ## Other rules
 - One person with two IDs on one server is refused, and so is one group, since their files or members
   would be pooled for good.
 - A shared name is only one person, or one group, if merge.txt says so, even for root. The plan warns of
-  other namesakes, and renames nothing.
+  other namesakes, and only renames what merge.txt tells it to.
 - 0 and 65534 are always pinned, for users and for groups.
-- For now, the plan doesn't combine the files, and doesn't know of IDs that are in neither file, such
-  as LDAP's. A pin of such an ID is refused.
+- The plan doesn't know of IDs that are in neither file, such as LDAP's. A pin of such an ID is refused.
 - An ID is plain decimal digits, from 0 to 4294967294.
 - A passwd line has exactly seven fields and a group line four, though glibc accepts other counts.
 - A name is UTF-8 with no space, comma or control character, and appears once in its file. It can't be
@@ -28,8 +31,27 @@ None.
   Names have no length limit. merge.txt has to be UTF-8.
 - In a list of members, spaces before a name and empty places are skipped, as glibc skips them.
 - A line is refused if glibc skips it, or reads another name, number or member from it.
-- A pin holds every account on its server that has that name or that ID. `same` and `common` take
-  only names, even those that look like numbers.
+- A pin holds every account on its server that has that name or that ID. `same`, `common` and
+  `rename` take only names, even those that look like numbers. They all go by the names in the files.
+- A rename is refused if the account is renamed twice, even to one name, or if the files wouldn't accept
+  the new name. So it is if, on that server, an account of that kind has the name (even itself, or one
+  that's renamed too), another gets it, or, for a user, a member list has it. So it is if, on the other
+  server, a different person or group ends with it. Pinned accounts may be renamed.
+- Each such line of merge.txt is one problem, with the first of those reasons that applies. Users' come
+  before groups'. If two lines clash, both are listed.
+- A user's new name replaces the old in their own server's member lists only. All that follows the
+  round of renames is as if the files had always had the new names.
+- Renames are a server's first steps, users and then groups, in the order of their files.
+- The combined files have the first server's accounts and then the second's, in file order, with final
+  names, IDs and primary GIDs. Those numbers have no leading zeros. Other fields are kept byte for byte,
+  and comments and blank lines are left out.
+- A name that's on both servers gets only the first server's line. Different names of one person or
+  group keep their own lines, with one ID.
+- A combined group's line lists the first server's members under that name and then the second's, each
+  once, with only commas between. Names with no account stay.
+- If a dropped passwd line had another primary group than the kept one, its name goes at the end of the
+  first line with that GID, unless a line with that GID lists it. That's in the order of the second
+  server's passwd.
 - A line of an account file is refused if it has a zero byte or a carriage return, even in a comment,
   or if it starts with a byte order mark or NIS's `+` or `-`.
 - merge.txt may have Windows line endings and a byte order mark, but no other carriage return.
@@ -57,6 +79,8 @@ None.
   each cycle borrows in turn.
 - In the tables, a cell that's wider than 60 columns runs over, and doesn't widen the other rows.
 - Problems come in rounds, and all of a round's are listed: merge.txt's syntax, bad lines, missing
-  primary groups, unknown accounts in merge.txt, conflicts, and then names that would let someone in.
+  primary groups, unknown accounts in merge.txt, conflicts, renames, and then names that would let
+  someone in. Either combined file has a last round, for each name that two different users or groups
+  end with, in the order of the plan's warnings. It ends with the same "no plan" line as the others.
   Users' pins are only compared once no users conflict on one server, and likewise for groups.
 - A link in the folder that leads outside it isn't followed.
