@@ -1,9 +1,9 @@
-// Parses merge.txt, in which the administrator names the servers, says which accounts are the same
-// and pins those that can't move. README.md has the format.
+// Parses merge.txt, in which the administrator names the servers, says which accounts are the same,
+// pins those that can't move and gives some new names. README.md has the format.
 import ./ids { Kind, Refusal, Server, refuse_if_any }
 
 pub data AccountName { server: Server, name: Text }
-pub type Verb = same | pin
+pub type Verb = same | pin | rename(to: Text)
 pub data Instruction { line: Int, verb: Verb, kind: Kind, accounts: List<AccountName> }
 pub data MergeFile { server_names: [Text; 2], instructions: List<Instruction> }
 
@@ -42,8 +42,14 @@ spec fn asks_for(words: [List<u8>], instruction: Instruction, server_names: [Tex
     }
     and if words[0] == "common" {
       any name in words[2..] { joins_namesakes(instruction, name) }
+    } else if instruction.verb is :rename(to) {
+      words[0] == "rename"
+        and words.size == 4
+        and instruction.accounts is [account]
+        and spells(words[2], account, server_names)
+        and words[3] == to.bytes
     } else {
-      words[0] == instruction.verb.name.bytes
+      (if instruction.verb is :same { words[0] == "same" } else { words[0] == "pin" })
         and instruction.accounts.size == words.size - 2
         and every at, account in instruction.accounts {
           spells(words[at + 2], account, server_names)
@@ -176,8 +182,18 @@ fn parse_line(line: Int, words: [Str], server_names: [Text; 2]) -> List<Instruct
   kind = Kind.from_name(noun.trim_suffix("s")) else fail Mistake { message: expected_instruction }
   names = words[2..]
   if keyword == "common" { return names.map(name => same_on_both(line, kind, name)) }
+  if keyword == "rename" {
+    [account, to] = names else fail Mistake { message: expected_rename }
+    accounts: List<AccountName> = [parse_account(account, server_names)]
+    return [Instruction { line, verb: :rename(to), kind, accounts }]
+  }
 
-  verb = Verb.from_name(keyword) else fail Mistake { message: expected_instruction }
+  verb: Verb = match keyword {
+    "same" => :same
+    "pin" => :pin
+    else => fail Mistake { message: expected_instruction }
+  }
+
   accounts = names.map(name => parse_account(name, server_names))
   if verb is :same and accounts.size < 2 {
     fail Mistake { message: "\"same\" needs at least two accounts" }
@@ -187,7 +203,9 @@ fn parse_line(line: Int, words: [Str], server_names: [Text; 2]) -> List<Instruct
 }
 
 const expected_instruction =
-  "expected same, common or pin, then user or group, and then the accounts"
+  "expected same, common, pin or rename, then user or group, and then the accounts"
+
+const expected_rename = "\"rename\" needs one account, and then its new name"
 
 fn same_on_both(line: Int, kind: Kind, name: Str) -> Instruction {
   claim if succeeds {

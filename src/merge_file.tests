@@ -67,3 +67,19 @@ test "every line that's wrong is reported" {
     "merge.txt:9: \"common\" takes plain names, with no server",
   ]
 }
+
+test "a rename has one account and one new name" {
+  expect parse("servers a b\nrename group b:lab lab2  # It's not a's lab.").instructions == [
+    Instruction {
+      line: 2,
+      verb: :rename("lab2"),
+      kind: :group,
+      accounts: [AccountName { server: :second, name: "lab" }],
+    },
+  ]
+
+  words = each("b:ann", "b:ann #ann", "b:ann annb annc", "a:ann b:ann annb")
+  expect mistakes("servers a b\nrename user {words}") == ["merge.txt:2: {expected_rename}"]
+  expect mistakes("servers a b\nrename user ann annb")
+    == ["merge.txt:2: expected a:NAME or b:NAME, but found \"ann\""]
+}

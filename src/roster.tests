@@ -46,3 +46,13 @@ test "each account that doesn't exist is reported" {
   _ = Roster.new(merge_of("ops=1", "", "common group ops\npin group a:2"), :group, edit reasons)
   expect reasons == ["merge.txt:2: b has no group ops", "merge.txt:3: a has no group 2"]
 }
+
+test "a rename needs an account of that kind, by its name" {
+  var reasons = List<Text>()
+  merge = merge_of("ann=1", "bob=2", "rename user b:ann x\nrename user b:2 y\nrename user a:ann z")
+  _ = Roster.new(merge, :user, edit reasons)
+  expect reasons == [
+    "merge.txt:2: b has no user ann",
+    "merge.txt:3: b has no user 2 by name, and only a pin takes an ID",
+  ]
+}
