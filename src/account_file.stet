@@ -192,17 +192,27 @@ fn read_id(kind: Kind, field: [u8]) -> Id {
   Id.of(number) else fail Flaw.bad_id(kind, field.utf8_lossy())
 }
 
-// A name has to be one word in merge.txt and in a list of members, and safe to show in a command.
 fn read_name(field: [u8]) -> Text {
   claim if succeeds { result.bytes == field }
 
   name = field.utf8() else fail Flaw.bad_name(field.utf8_lossy())
+  if not is_usable_name(name) { fail Flaw.bad_name(name) }
+  name
+}
+
+// A name has to be one word in merge.txt and in a list of members, and safe to show in a command.
+fn is_usable_name(name: Str) -> Bool {
   if name.is_empty() or name.chars.any(c => c is ' ' | ',' or c.is_unsafe_to_print()) {
-    fail Flaw.bad_name(name)
+    return false
   }
 
   // find reads these as its own syntax, however they're quoted.
-  if name == ";" or name.contains("\{}") { fail Flaw.bad_name(name) }
+  name != ";" and not name.contains("\{}")
+}
 
-  name
+// A good line is still read as an account's if it has this for its first field.
+pub fn is_account_name(name: Str) -> Bool {
+  is_usable_name(name)
+    and not name.has(':')
+    and not ["#", "+", "-", "\u{feff}"].any(mark => name.starts_with(mark))
 }

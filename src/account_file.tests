@@ -103,3 +103,14 @@ test "glibc agrees about every line that's well formed, whichever byte is damage
     }
   }
 }
+
+test "a name is fit for an account just if a line with it is read as that account's" {
+  kind = each(Kind.all)
+  marks = List.filled_by(128, byte => "{Char(u8(byte))}") + ["é", "\u{feff}", "\u{2028}", "\{}"]
+  for mark in marks {
+    for name in [mark, "{mark}a", "a{mark}", "a{mark}b"] {
+      file = read(kind, if kind is :user { "{name}:x:7:7::/:" } else { "{name}:x:7:" })
+      expect is_account_name(name) == file.entries.any(entry => entry.name == name)
+    }
+  }
+}

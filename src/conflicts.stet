@@ -90,7 +90,7 @@ fn already_shared(kind: Kind, a: Party, b: Party) -> Text {
 }
 
 fn would_be_pooled(kind: Kind, a: Party, b: Party) -> Text {
-  "merge.txt makes {a.label} and {b.label} one {owner_noun(kind)}, "
+  "merge.txt makes {a.label} and {b.label} one {kind.owner_noun}, "
     + "but they have {kind.id_name}s {a.id} and {b.id} on the same server. "
     + "Giving them one number would pool their access for good, so keep them separate."
 }
@@ -98,13 +98,13 @@ fn would_be_pooled(kind: Kind, a: Party, b: Party) -> Text {
 fn pinned_together(kind: Kind, a: Party, b: Party) -> Text {
   advice = if has_removable_pin(a, b) { " If not, remove a pin." } else { "" }
   "conflicting pins: {describe_pin(kind, a)} and {describe_pin(kind, b)}, "
-    + "but only one {owner_noun(kind)} can have that number. {how_to_join(kind, a, b)}{advice}"
+    + "but only one {kind.owner_noun} can have that number. {how_to_join(kind, a, b)}{advice}"
 }
 
 fn pinned_apart(kind: Kind, a: Party, b: Party) -> Text {
   advice = if has_removable_pin(a, b) { "Remove a pin, or keep" } else { "Keep" }
   "conflicting pins: {describe_pin(kind, a)} and {describe_pin(kind, b)}, "
-    + "but merge.txt makes them one {owner_noun(kind)}, with one number. {advice} them separate."
+    + "but merge.txt makes them one {kind.owner_noun}, with one number. {advice} them separate."
 }
 
 fn has_removable_pin(a: Party, b: Party) -> Bool {
@@ -118,9 +118,4 @@ fn describe_pin(kind: Kind, party: Party) -> Text {
 
 fn how_to_join(kind: Kind, a: Party, b: Party) -> Text {
   "If they're the same, add \"same {kind.name} {a.label} {b.label}\" to merge.txt."
-}
-
-table owner_noun(kind: Kind) -> Str {
-  :user  => "person"
-  :group => "group"
 }

@@ -5,6 +5,7 @@ import ./intruders { has_intruder }
 import ./merge { Merge }
 import ./numbering
 import ./ordering
+import ./renames { Renames }
 import ./roster { Roster, has_all_named, is_roster_of }
 import ./safety { SafePlan }
 
@@ -56,6 +57,13 @@ pub fn for_merge(merge: Merge) -> Plan {
   groups = Roster.new(merge, :group, edit reasons)
   refuse_if_any(reasons)
   refuse_if_any(conflicts.explain(merge, users) + conflicts.explain(merge, groups))
+
+  user_renames = Renames.new(merge, :user)
+  group_renames = Renames.new(merge, :group)
+  refuse_if_any(
+    user_renames.explain(merge, users.accounts) + group_renames.explain(merge, groups.accounts)
+  )
+
   refuse_if_any(intruders.explain(merge, users.accounts, groups.accounts))
   Plan { users: make(users.accounts), groups: make(groups.accounts) }
 }

@@ -1,0 +1,91 @@
+import ./plan
+import ./samples { merge_of }
+
+fn problems_with(merge: Merge) -> List<Text> {
+  _ = plan.for_merge(merge) catch refusal { return refusal.reasons }
+  []
+}
+
+fn problems(instructions: Str) -> List<Text> {
+  problems_with(merge_of("ann=1 cy=2", "ann=3 bob=4", instructions))
+}
+
+test "an account can't be renamed twice, even to one name" {
+  second = each("x", "y")
+  expect problems("rename user b:ann x\nrename group b:ann x\nrename user b:ann {second}") == [
+    "merge.txt:2: can't rename b:ann to x: it's renamed more than once",
+    "merge.txt:4: can't rename b:ann to {second}: it's renamed more than once",
+  ]
+}
+
+test "a new name has to be one that the files would accept" {
+  kind = each("user", "group")
+  name = each("b:x", "x,y", "+x", "-x", ";", "x\{}", "\u{feff}x", "x\0", "\x1b[2J")
+  expect problems("rename {kind} b:ann {name}")
+    == ["merge.txt:2: can't rename b:ann to {name}: \"{name}\" isn't a usable name"]
+
+  expect problems("rename {kind} b:ann {each("4", "x-", "x#", "rené", "$(x)")}") == []
+}
+
+test "a name on the same server isn't free, even if its account is renamed too" {
+  kind = each("user", "group")
+  expect problems("rename {kind} b:bob bob")
+    == ["merge.txt:2: can't rename b:bob to bob: b already has a {kind} bob"]
+
+  expect problems("rename {kind} b:bob x\nrename {kind} b:ann bob")
+    == ["merge.txt:3: can't rename b:ann to bob: b already has a {kind} bob"]
+}
+
+test "two accounts on a server can't get one name, even if they're one person's" {
+  merge = merge_of(
+    "",
+    "x=1 y=1",
+    """
+      same user b:x b:y
+      same group b:x b:y
+      rename user b:x z
+      rename user b:y z
+      """,
+  )
+
+  expect problems_with(merge) == [
+    "merge.txt:4: can't rename b:x to z: another user on b is renamed z too",
+    "merge.txt:5: can't rename b:y to z: another user on b is renamed z too",
+  ]
+}
+
+test "a user can't get a name that their server lists, but a group can" {
+  var merge = merge_of("ann=1", "bob=2", "rename group b:bob eve\nrename user b:bob eve")
+  merge.machines[1].groups[0].members = ["eve"]
+  expect problems_with(merge) == [
+    "merge.txt:3: can't rename b:bob to eve: "
+      + "a member list in b/group already has eve, so they'd join that group",
+  ]
+}
+
+test "a name can't be one that a stranger on the other server ends with" {
+  (kind, noun) = each(("user", "person"), ("group", "group"))
+  expect problems("rename {kind} b:bob cy")
+    == ["merge.txt:2: can't rename b:bob to cy: a different {noun} on a ends with that name"]
+
+  expect problems("rename {kind} b:bob x\nrename {kind} a:cy x") == [
+    "merge.txt:2: can't rename b:bob to x: a different {noun} on a ends with that name",
+    "merge.txt:3: can't rename a:cy to x: a different {noun} on b ends with that name",
+  ]
+
+  expect problems("rename {kind} b:bob cy\nrename {kind} a:cy x") == []
+  expect problems("rename {kind} b:bob cy\nsame {kind} a:cy b:bob") == []
+  expect problems("rename {kind} b:bob x\nrename {kind} a:cy x\nsame {kind} a:cy b:bob") == []
+}
+
+test "renames wait until there's no conflict, and member lists wait for them" {
+  expect problems("rename user b:ann bob\ncommon user ann\npin users a:ann b:ann") is [conflict]
+    and conflict.starts_with("conflicting pins: ")
+
+  var merge = merge_of("ann=1", "bob=2", "rename group a:ann ann\nrename user b:bob bob")
+  merge.machines[0].groups[0].members = ["bob"]
+  expect problems_with(merge) == [
+    "merge.txt:3: can't rename b:bob to bob: b already has a user bob",
+    "merge.txt:2: can't rename a:ann to ann: a already has a group ann",
+  ]
+}
