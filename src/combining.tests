@@ -5,7 +5,7 @@ import ./main
 // The lines of one server's files.
 data Files { passwd: List<Text>, group: List<Text> }
 
-fn run_on(instructions: Str, a: Files, b: Files) -> CommandResult {
+fn run_on(instructions: Str, a: Files, b: Files, arguments: Str = "m") -> CommandResult {
   var result = CommandResult {}
   scenarios.run(main.main, autostart: false, () => {
     write_file("m/merge.txt", "servers a b\n{instructions}\n")
@@ -14,7 +14,7 @@ fn run_on(instructions: Str, a: Files, b: Files) -> CommandResult {
       write_file("m/{server}/group", files.group.map(line => "{line}\n").join(""))
     }
 
-    result = run_command("m")
+    result = run_command(arguments)
   })
 
   result
@@ -258,4 +258,155 @@ test "primary groups that only differ on one server get no warning" with scenari
       Files { passwd: [user("bob", 1001, 60)], group: ["lab:x:60:"] },
     )
   ) == ""
+}
+
+// Each server has its own Ann and its own lab, and Cy has another login on b.
+fn run_with_renames(arguments: Str) -> CommandResult {
+  instructions = """
+    rename group b:lab lab2
+    rename user b:ann annb
+    rename user b:cyrus cy
+    common group staff
+    common user bob
+    same user a:cy b:cyrus
+    """
+
+  a = Files {
+    passwd: [
+      "ann:x:1000:50:Ann Hale:/home/ann:/bin/bash",
+      "bob:x:1001:50:Bob:/home/bob:/bin/bash",
+      "cy:x:1002:60:Cy:/home/cy:/bin/bash",
+    ],
+    group: ["staff:x:50:", "sudo:x:27:ann", "lab:x:60:bob"],
+  }
+
+  b = Files {
+    passwd: [
+      "# People",
+      "cyrus:x:1001:50:Cyrus:/home/cyrus:/bin/sh",
+      "bob:x:1002:50:Robert:/srv/bob:/bin/zsh",
+      "",
+      "ann:x:1005:70:Ann Ruiz,Room 4,,:/home/aruiz:/bin/sh",
+    ],
+    group: ["staff:x:50:ann", "lab:x:70:ann,cyrus"],
+  }
+
+  run_on(instructions, a, b, arguments)
+}
+
+// Every plan that has steps has these lines.
+const usual_advice = """
+  How to follow this plan
+    - Set DISKS to the mount points of the server's own file systems: DISKS='/ /home /var'
+    - Look for files that belong to no account: find $\{DISKS:?} -xdev -nouser -o -nogroup
+      Settle those first, or they'll go to whoever is moved to their number, even as a spare.
+    - Stop the processes of each user who moves, or who is in a group that moves, since a process
+      keeps its old numbers. Add no accounts until you're done.
+    - Take a server's steps in order, as root. Either server can go first.
+    - You can stop anywhere, but go on from that very command, and never past one that failed.
+      Finish the step before you make a new plan, which wouldn't know of the files left behind.
+    - chown and chgrp clear set-user-ID and set-group-ID bits and file capabilities, and don't
+      touch ACLs or quotas. Note those first, and put them back afterward.
+  """
+
+test "renames are the first steps, and the rest of the plan has the new names" with scenarios {
+  expect run_with_renames("m") == planned("""
+    Renumbering plan for a and b
+      a: move 0 of 3 users and 0 of 3 groups, in 0 steps
+      b: move 2 of 3 users and 0 of 2 groups, and rename 3, in 6 steps
+
+    Check these first
+      - a:cy and b:cy have different primary groups, a:lab and b:staff. A combined passwd can keep only one.
+
+    Final numbers for users
+       UID  a    b
+      1000  ann  -
+      1001  bob  bob (from 1002)
+      1002  cy   cy (from 1001)
+      1005  -    annb
+
+    Final numbers for groups
+      GID  a      b
+       27  sudo   -
+       50  staff  staff
+       60  lab    -
+       70  -      lab2
+
+    {usual_advice}
+      - A rename leaves home folders, crontabs and sudoers to you.
+
+    Steps on a
+      There are none.
+
+    Steps on b
+      1. Rename user cyrus to cy
+           usermod -l cy cyrus
+      2. Rename user ann to annb
+           usermod -l annb ann
+      3. Rename group lab to lab2
+           groupmod -n lab2 lab
+      4. Move user cy from 1001 to 1006, a spare, until step 6
+           usermod -u 1006 cy
+           find $\{DISKS:?} -xdev -uid 1001 -exec chown -h cy \{} +
+      5. Move user bob from 1002 to 1001
+           usermod -u 1001 bob
+           find $\{DISKS:?} -xdev -uid 1002 -exec chown -h bob \{} +
+      6. Move user cy from 1006 to 1002
+           usermod -u 1002 cy
+           find $\{DISKS:?} -xdev -uid 1006 -exec chown -h cy \{} +
+
+    """)
+}
+
+test "a pinned account can be renamed, in a plan with no moves" with scenarios {
+  expect run_on(
+    "common group staff\nrename user a:ann anna\npin user a:ann",
+    Files { passwd: [user("ann", 1000, 50)], group: ["staff:x:50:", "sudo:x:27:ann"] },
+    Files { passwd: [user("ann", 1001, 50)], group: ["staff:x:50:"] },
+  )
+    == planned("""
+      Renumbering plan for a and b
+        a: move 0 of 1 user and 0 of 2 groups, and rename 1, in 1 step
+        b: move 0 of 1 user and 0 of 1 group, in 0 steps
+
+      Final numbers for users
+         UID  a              b
+        1000  anna (pinned)  -
+        1001  -              ann
+
+      Final numbers for groups
+        GID  a      b
+         27  sudo   -
+         50  staff  staff
+
+      {usual_advice}
+        - A rename leaves home folders, crontabs and sudoers to you.
+
+      Steps on a
+        1. Rename user ann to anna
+             usermod -l anna ann
+
+      Steps on b
+        There are none.
+
+      """)
+}
+
+test "a new name can't let its user into a group on either server" with scenarios {
+  instructions = "common group staff\nrename user b:ann eve"
+  expect run_on(
+    instructions,
+    Files { passwd: [user("ann", 1000, 50)], group: ["staff:x:50:"] },
+    Files { passwd: [user("ann", 1001, 50)], group: ["staff:x:50:", "wheel:x:10:eve"] },
+  )
+    == refused([
+      "merge.txt:3: can't rename b:ann to eve: "
+        + "a member list in b/group already has eve, so they'd join that group",
+    ])
+
+  expect run_on(
+    instructions,
+    Files { passwd: [user("ann", 1000, 50)], group: ["staff:x:50:", "sudo:x:27:ann,eve"] },
+    Files { passwd: [user("ann", 1001, 50)], group: ["staff:x:50:"] },
+  ) == refused(["a/group:2: sudo lists eve, which would let b:eve in. {unlist_or_join}"])
 }

@@ -18,7 +18,9 @@ data Options { folder: cli.File }
 Options is cli.Cli { folder as "FOLDER" }
 
 // The only plan that's printed is one for all that was loaded from the folder.
-claim before report.render(loaded, made) { merge.load returned loaded and made.is_for(loaded) }
+claim before report.render(made) {
+  any merge.load returned loaded { made.is_for(loaded) }
+}
 
 claim before io.write_stdout(printed) {
   any report.render returned text { text.bytes == printed }
@@ -27,15 +29,14 @@ claim before io.write_stdout(printed) {
 claim never uses Stdout except [io.write_stdout, cli.read, cli.report]
 
 // With that plan, everyone ends up in the groups they started in, and in no others.
-claim before report.render(loaded, made) { membership.is_kept(loaded, made) }
-claim before report.render(loaded, made) { membership.combining_lets_nobody_in(loaded, made) }
+claim before report.render(made) { membership.is_kept(made.merge, made) }
+claim before report.render(made) { membership.combining_lets_nobody_in(made.merge, made) }
 
 fn plan_for(folder: Path) -> Text {
-  loaded = merge.load(folder)
-  made = plan.for_merge(loaded)
-  proof membership.everyone_keeps_their_groups(loaded, made)
-  proof membership.nobody_is_let_in(loaded, made)
-  report.render(loaded, made)
+  made = plan.for_merge(merge.load(folder))
+  proof membership.everyone_keeps_their_groups(made.merge, made)
+  proof membership.nobody_is_let_in(made.merge, made)
+  report.render(made)
 }
 
 fn refuse(refusal: Refusal) -> u8 {

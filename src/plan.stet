@@ -5,11 +5,16 @@ import ./intruders { has_intruder }
 import ./merge { Merge }
 import ./numbering
 import ./ordering
-import ./renames { Renames }
+import ./renames { Rename, Renames }
 import ./roster { Roster, has_all_named, is_roster_of }
 import ./safety { SafePlan }
 
-pub data Plan { users: SafePlan, groups: SafePlan }
+pub data Plan {
+  renames: List<Rename>,  // These come first, so all the rest has the new names.
+  merge: Merge,           // Its instructions still go by the old ones.
+  users: SafePlan,
+  groups: SafePlan,
+}
 
 pub fn Plan.of(self, kind: Kind) -> read SafePlan {
   match kind {
@@ -31,7 +36,7 @@ spec fn is_cause_to_refuse(accounts: [Account], merge: Merge, kind: Kind) -> Boo
     and not (has_all_named(accounts, merge, kind) and is_free_of_conflicts(accounts))
 }
 
-pub fn for_merge(merge: Merge) -> Plan {
+pub fn for_merge(take merge: Merge) -> Plan {
   proved require merge.has_distinct_logins()
   claim if succeeds { result.is_for(merge) }
   claim if succeeds {
@@ -53,8 +58,8 @@ pub fn for_merge(merge: Merge) -> Plan {
   }
 
   var reasons = List<Text>()
-  users = Roster.new(merge, :user, edit reasons)
-  groups = Roster.new(merge, :group, edit reasons)
+  var users = Roster.new(merge, :user, edit reasons)
+  var groups = Roster.new(merge, :group, edit reasons)
   refuse_if_any(reasons)
   refuse_if_any(conflicts.explain(merge, users) + conflicts.explain(merge, groups))
 
@@ -64,8 +69,13 @@ pub fn for_merge(merge: Merge) -> Plan {
     user_renames.explain(merge, users.accounts) + group_renames.explain(merge, groups.accounts)
   )
 
+  steps = user_renames.steps(users.accounts) + group_renames.steps(groups.accounts)
+  user_renames.rename_accounts(edit users.accounts)
+  group_renames.rename_accounts(edit groups.accounts)
+  renames.rename_files(edit merge, user_renames, group_renames)
+
   refuse_if_any(intruders.explain(merge, users.accounts, groups.accounts))
-  Plan { users: make(users.accounts), groups: make(groups.accounts) }
+  Plan { renames: steps, merge, users: make(users.accounts), groups: make(groups.accounts) }
 }
 
 pub fn make(accounts: [Account]) -> SafePlan {

@@ -1,7 +1,7 @@
 // Checks merge.txt's renames, and gives the accounts their new names.
 import ./account_file { is_account_name }
 import ./ids { Account, Kind, Server }
-import ./merge { Merge }
+import ./merge { Machine, Merge }
 import ./merge_file { at_line }
 
 pub data Rename { line: Int, kind: Kind, server: Server, from: Text, to: Text }
@@ -33,6 +33,29 @@ pub fn Renames.new(merge: Merge, kind: Kind) -> Renames {
 
 fn Renames.final_name(self, server: Server, name: Text) -> Text {
   if @positions.get((server, name)) is some(at) { @asked[at].to } else { name }
+}
+
+// The renames, in the order of these accounts.
+pub fn Renames.steps(self, accounts: [Account]) -> List<Rename> {
+  accounts.filter_map(account => @asked[try @positions.get((account.server, account.name))])
+}
+
+pub fn Renames.rename_accounts(self, edit accounts: List<Account>) {
+  for edit account in accounts { account.name = @final_name(account.server, account.name) }
+}
+
+// Does to both servers' files what usermod -l and groupmod -n would.
+pub fn rename_files(edit merge: Merge, users: Renames, groups: Renames) {
+  rename_on(edit merge.machines[0], :first, users, groups)
+  rename_on(edit merge.machines[1], :second, users, groups)
+}
+
+fn rename_on(edit machine: Machine, server: Server, users: Renames, groups: Renames) {
+  for edit user in machine.users { user.name = users.final_name(server, user.name) }
+  for edit group in machine.groups {
+    group.name = groups.final_name(server, group.name)
+    for edit member in group.members { member = users.final_name(server, member) }
+  }
 }
 
 // Gives one reason for each rename that can't be made.

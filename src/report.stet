@@ -4,6 +4,7 @@ import unicode
 import ./ids { Account, Id, Kind, Server, Step }
 import ./merge { Merge }
 import ./plan { Plan }
+import ./renames { Rename }
 import ./safety { SafePlan }
 import ./warnings
 
@@ -21,13 +22,17 @@ const how_to_follow = """
       touch ACLs or quotas. Note those first, and put them back afterward.
   """
 
-pub fn render(merge: Merge, plan: Plan) -> Text {
+const after_renames = "  - A rename leaves home folders, crontabs and sudoers to you.\n"
+
+pub fn render(plan: Plan) -> Text {
+  merge = plan.merge
   var sections: List<Text> = [summary(merge, plan)]
-  to_check = warnings.find(merge, plan).map(warning => "  - {warning}\n")
+  to_check = warnings.find(plan).map(warning => "  - {warning}\n")
   if not to_check.is_empty() { sections.push("Check these first\n{to_check.join("")}") }
   for kind in Kind.all { sections.push(final_numbers(merge, kind, plan.of(kind))) }
-  if Kind.all.any(kind => not plan.of(kind).steps.is_empty()) {
-    sections.push("{how_to_follow}\n")
+  has_renames = not plan.renames.is_empty()
+  if has_renames or Kind.all.any(kind => not plan.of(kind).steps.is_empty()) {
+    sections.push("{how_to_follow}\n{if has_renames { after_renames } else { "" }}")
     for server in Server.all { sections.push(steps_section(merge, server, plan)) }
   }
 
@@ -38,8 +43,11 @@ fn summary(merge: Merge, plan: Plan) -> Text {
   var text = "Renumbering plan for {merge.machine(:first).name} and {merge.machine(:second).name}\n"
   for server in Server.all {
     moving = Kind.all.map(kind => count_moving(kind, server, plan.of(kind))).join(" and ")
-    steps = Kind.all.sum(kind => plan.of(kind).steps.count(step => step.server == server))
-    text.add("  {merge.machine(server).name}: move {moving}, in {steps.with_noun("step")}\n")
+    moves = Kind.all.sum(kind => plan.of(kind).steps.count(step => step.server == server))
+    renames = plan.renames.count(rename => rename.server == server)
+    text.add("  {merge.machine(server).name}: move {moving}, ")
+    if renames > 0 { text.add("and rename {renames.with_commas()}, ") }
+    text.add("in {(renames + moves).with_noun("step")}\n")
   }
 
   text
@@ -98,6 +106,13 @@ fn table_cell(accounts: [Account], final_id: Id) -> Text {
 
 fn steps_section(merge: Merge, server: Server, plan: Plan) -> Text {
   var text = "Steps on {merge.machine(server).name}\n", next_number = 1
+  for rename in plan.renames {
+    if rename.server != server { continue }
+    text.add("  {next_number}. Rename {rename.kind.name} {rename.from} to {rename.to}\n")
+    text.add("       {rename_command(rename)}\n")
+    next_number += 1
+  }
+
   for kind in Kind.all {
     steps = plan.of(kind).steps.filter(step => step.server == server)
     text.add(numbered_steps(kind, server, plan.of(kind).accounts, steps, next_number))
@@ -145,6 +160,12 @@ fn returns_from_spare(steps: [Step]) -> Map<Size, Size> {
   }
 
   returns
+}
+
+// usermod also changes the name in the server's member lists.
+fn rename_command(rename: Rename) -> Text {
+  tool = if rename.kind is :user { "usermod -l" } else { "groupmod -n" }
+  "{tool} {shlex.quote(rename.to)} {shlex.quote(rename.from)}"
 }
 
 table tools(kind: Kind) -> (Str, Str, Str) {

@@ -1,8 +1,7 @@
 import ./samples { merge_of }
 
 fn report_for(on_a: Str, on_b: Str, instructions: Str) -> Text {
-  merge = merge_of(on_a, on_b, instructions)
-  render(merge, plan.for_merge(merge))
+  render(plan.for_merge(merge_of(on_a, on_b, instructions)))
 }
 
 test "servers that already agree get their numbers, and no steps" {
@@ -97,4 +96,19 @@ test "a name can't run a command" {
 test "warnings come before the numbers" {
   expect report_for("sam=1", "sam=2", "")
     .contains("steps\n\nCheck these first\n  - a:sam and b:sam ")
+}
+
+test "nor can an old name or a new one" {
+  expect report_for("$(halt)=1", "", "rename group a:$(halt) $(reboot)")
+    .contains("\n       groupmod -n '$(reboot)' '$(halt)'\n")
+}
+
+test "other lines of merge.txt go by the old names, even if a new one looks like a pinned ID" {
+  text = report_for("x=5 y=6", "z=7", "rename user a:x 6\nrename user b:z x\npin users a:6 b:z")
+  expect text.contains("""
+      UID  a           b
+        5  6           -
+        6  y (pinned)  -
+        7  -           x (pinned)
+    """)
 }

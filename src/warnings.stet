@@ -4,7 +4,8 @@ import ./merge { Merge }
 import ./plan { Plan }
 import ./primary_groups { Mismatch }
 
-pub fn find(merge: Merge, plan: Plan) -> List<Text> {
+pub fn find(plan: Plan) -> List<Text> {
+  merge = plan.merge
   Kind.all.flat_map(kind => namesakes(merge, kind, plan.of(kind).accounts))
     + Server.all.flat_map(server => unknown_members(merge, server))
     + primary_groups.mismatches(merge, plan).map(mismatch => two_primary_groups(merge, mismatch))
