@@ -1,7 +1,10 @@
 # Notes
 
 ## Open questions
-None.
+- Should a rename be refused if a member list has a space before the old name, as in `lab:x:60:bob, ann`?
+  The real `usermod -l` misses that name, so she'd be out of lab on that server until the combined files
+  are in place. The ticket gives no such refusal or warning. So for now the plan is printed as it asks,
+  and a line on standard error says to take the space out first.
 
 ## What must always hold
 1. Two different people on a server never share an ID, wherever I stop.

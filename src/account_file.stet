@@ -9,6 +9,7 @@ pub data Entry {
   id: Id,
   primary_gid: Id? = none,   // for a user
   members: List<Text> = [],  // for a group
+  original: List<u8> = [],   // the line as it was read
 }
 
 pub data BadLine { line: Int, flaw: Flaw }
@@ -56,7 +57,8 @@ pub spec fn names_among(parts: [List<u8>]) -> List<List<u8>> {
 // The entry has the name, the ID, and the primary GID or the members that are written on the line.
 pub spec fn is_written_on(kind: Kind, entry: Entry, line: [u8]) -> Bool {
   fields = line.parts(':')
-  fields.size > 3
+  entry.original == line
+    and fields.size > 3
     and entry.name.bytes == fields[0]
     and fields[2].parse_digits(10) == entry.id
     and match kind {
@@ -167,7 +169,7 @@ fn read_entry(kind: Kind, line_number: Int, line: [u8], found: Record?) -> Entry
     fail Flaw.misread_by_glibc
   }
 
-  Entry { line: line_number, name, id, primary_gid, members }
+  Entry { line: line_number, name, id, primary_gid, members, original: line }
 }
 
 fn read_members(field: [u8]) -> List<Text> {
@@ -183,6 +185,15 @@ fn read_members(field: [u8]) -> List<Text> {
   }
 
   members
+}
+
+// The members of a group whose names were written after a space.
+pub fn spaced_members(group: Entry) -> List<Text> {
+  parts = group.original.cut_last(':').1 else return []
+  parts.split(',').filter_map(part => {
+    name = part.trim_start_chars(c_spaces)
+    if name.size < part.size { name.utf8_lossy() } else { none }
+  })
 }
 
 fn read_id(kind: Kind, field: [u8]) -> Id {

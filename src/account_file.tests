@@ -4,16 +4,33 @@ const group = "root:x:0:\n# staff\nops:x:50:ann, bob,\n"
 test "users are read, apart from blank lines and comments" {
   expect read(:user, passwd) == AccountFile {
     entries: [
-      Entry { line: 1, name: "root", id: 0, primary_gid: 0 },
-      Entry { line: 4, name: "ann", id: 1000, primary_gid: 50 },
+      Entry {
+        line: 1,
+        name: "root",
+        id: 0,
+        primary_gid: 0,
+        original: "root:x:0:0:root:/root:/bin/sh",
+      },
+      Entry {
+        line: 4,
+        name: "ann",
+        id: 1000,
+        primary_gid: 50,
+        original: "ann:x:01000:50:Ann:/home/ann:/bin/sh",
+      },
     ],
     bad_lines: [],
   }
 }
 
 test "a group has the members that glibc finds" {
-  expect read(:group, group).entries[1]
-    == Entry { line: 3, name: "ops", id: 50, members: ["ann", "bob"] }
+  expect read(:group, group).entries[1] == Entry {
+    line: 3,
+    name: "ops",
+    id: 50,
+    members: ["ann", "bob"],
+    original: "ops:x:50:ann, bob,",
+  }
 }
 
 // Reads the line between two good ones, which mustn't be affected.

@@ -410,3 +410,19 @@ test "a new name can't let its user into a group on either server" with scenario
     Files { passwd: [user("ann", 1001, 50)], group: ["staff:x:50:"] },
   ) == refused(["a/group:2: sudo lists eve, which would let b:eve in. {unlist_or_join}"])
 }
+
+test "I'm told of a space that would hide a renamed member from usermod" with scenarios {
+  result = run_on(
+    "rename user b:ann annb\nrename group b:bob crew",
+    Files { passwd: [user("ann", 1000, 50)], group: ["staff:x:50: ann"] },
+    Files {
+      passwd: [user("ann", 1001, 60), user("bob", 1002, 60)],
+      group: ["bob:x:60:ann, bob", "lab:x:61:bob,\tann, "],
+    },
+  )
+
+  expect result.exit_code == 0 and result.stdout.contains(" usermod -l annb ann\n")
+  expect result.stderr
+    == "b/group:2: usermod won't rename ann in this list. "
+      + "Before you start, take out the space before that name on b.\n"
+}

@@ -10,6 +10,7 @@ import ./membership
 import ./merge
 import ./plan
 import ./report
+import ./warnings
 
 // Plans a safe order for changing user and group IDs when two servers are merged. FOLDER has
 // merge.txt, and a folder for each server with copies of its passwd and group files.
@@ -36,6 +37,7 @@ fn plan_for(folder: Path) -> Text {
   made = plan.for_merge(merge.load(folder))
   proof membership.everyone_keeps_their_groups(made.merge, made)
   proof membership.nobody_is_let_in(made.merge, made)
+  for warning in warnings.missed_by_usermod(made) { io.print_error(warning) }
   report.render(made)
 }
 
