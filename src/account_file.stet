@@ -227,3 +227,27 @@ pub fn is_account_name(name: Str) -> Bool {
     and not name.has(':')
     and not ["#", "+", "-", "\u{feff}"].any(mark => name.starts_with(mark))
 }
+
+// Writes each entry's name, ID, and primary GID or members among the other fields of its line.
+pub fn write(kind: Kind, entries: [Entry]) -> List<u8> {
+  var contents = List<u8>()
+  for entry in entries {
+    fields = entry.original.split(':').list()
+    contents.extend("{entry.name}:")
+    contents.extend(fields[1])
+    contents.extend(":{entry.id}:")
+    match kind {
+      :user => contents.extend("{entry.primary_gid else panic("a user has a primary GID")}")
+      :group => contents.extend(entry.members.join(","))
+    }
+
+    for field in fields[4..] {
+      contents.push(':')
+      contents.extend(field)
+    }
+
+    contents.push('\n')
+  }
+
+  contents
+}

@@ -131,3 +131,18 @@ test "a name is fit for an account just if a line with it is read as that accoun
     }
   }
 }
+
+test "what was read is written back, without comments, leading zeros or gaps in a list" {
+  expect write(:user, read(:user, passwd).entries)
+    == "root:x:0:0:root:/root:/bin/sh\nann:x:1000:50:Ann:/home/ann:/bin/sh\n"
+  expect write(:group, read(:group, group).entries) == "root:x:0:\nops:x:50:ann,bob\n"
+}
+
+test "the other fields are written byte for byte, in any encoding" {
+  rest = concat([": Ren", [0xe9], ",,\t:/home/rene #1: \n"])
+  var entries = read(:user, concat(["rene:", [0xff], "$6$:7:8", rest])).entries
+  entries[0].name = "rené"
+  entries[0].id = 70
+  entries[0].primary_gid = 80
+  expect write(:user, entries) == concat(["rené:", [0xff], "$6$:70:80", rest])
+}

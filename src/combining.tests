@@ -426,3 +426,44 @@ test "I'm told of a space that would hide a renamed member from usermod" with sc
     == "b/group:2: usermod won't rename ann in this list. "
       + "Before you start, take out the space before that name on b.\n"
 }
+
+fn printed(lines: [Str]) -> CommandResult {
+  CommandResult { exit_code: 0, stdout: lines.map(line => "{line}\n").join("") }
+}
+
+test "the combined passwd has each name once, with its final numbers" with scenarios {
+  expect run_with_renames("--combined passwd m") == printed([
+    "ann:x:1000:50:Ann Hale:/home/ann:/bin/bash",
+    "bob:x:1001:50:Bob:/home/bob:/bin/bash",
+    "cy:x:1002:60:Cy:/home/cy:/bin/bash",
+    "annb:x:1005:70:Ann Ruiz,Room 4,,:/home/aruiz:/bin/sh",
+  ])
+}
+
+test "a person's other name keeps its line, and a primary GID follows its group" with scenarios {
+  expect run_on(
+    "same user a:ann b:asmith\npin group b:lab",
+    Files { passwd: [user("ann", 1000, 1500)], group: ["staff:x:1500:"] },
+    Files { passwd: [user("asmith", 1007, 1500)], group: ["lab:x:1500:"] },
+    "--combined passwd m",
+  ) == printed([user("ann", 1000, 1501), user("asmith", 1000, 1500)])
+}
+
+test "two groups with one name get no combined file, even a passwd" with scenarios {
+  expect run_on(
+    "common group staff",
+    Files { passwd: [user("ann", 1000, 50)], group: ["staff:x:50:", "lab:x:60:"] },
+    Files { passwd: [user("bob", 1001, 50)], group: ["staff:x:50:", "lab:x:61:"] },
+    "--combined passwd m",
+  )
+    == refused([
+      "a:lab and b:lab are different groups with one name. If they're the same, add "
+        + "\"common group lab\" to merge.txt. If not, add \"rename group b:lab NEW\".",
+    ])
+}
+
+test "only an account file can be combined" with scenarios {
+  result =
+    run_with_renames("--combined {each("shadow", "user", "groups", "PASSWD", "pass", "''", "")} m")
+  expect result.exit_code == 2 and result.stdout == ""
+}

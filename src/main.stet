@@ -1,11 +1,14 @@
-// renumber FOLDER
+// renumber [--combined FILE] FOLDER
 //
-// Prints a plan for giving two servers one set of user and group IDs. It changes nothing itself.
+// Prints a plan for giving two servers one set of user and group IDs, or one of the merged server's
+// files. It changes nothing itself.
 import cli
 import glue
 import io
 import printf
-import ./ids { Refusal }
+import ./account_file
+import ./combined
+import ./ids { Kind, Refusal }
 import ./membership
 import ./merge
 import ./plan
@@ -14,9 +17,16 @@ import ./warnings
 
 // Plans a safe order for changing user and group IDs when two servers are merged. FOLDER has
 // merge.txt, and a folder for each server with copies of its passwd and group files.
-data Options { folder: cli.File }
+data Options {
+  folder: cli.File,
+  combined: CombinedFile?,  // print this file for the merged server, in place of the plan
+}
 
-Options is cli.Cli { folder as "FOLDER" }
+table CombinedFile | kind: Kind {
+  passwd           | :user
+}
+
+Options is cli.Cli { folder as "FOLDER", combined as "--combined" }
 
 // The only plan that's printed is one for all that was loaded from the folder.
 claim before report.render(made) {
@@ -24,7 +34,8 @@ claim before report.render(made) {
 }
 
 claim before io.write_stdout(printed) {
-  any report.render returned text { text.bytes == printed }
+  (any report.render returned text { text.bytes == printed })
+    or any account_file.write returned contents { contents == printed }
 }
 
 claim never uses Stdout except [io.write_stdout, cli.read, cli.report]
@@ -33,12 +44,16 @@ claim never uses Stdout except [io.write_stdout, cli.read, cli.report]
 claim before report.render(made) { membership.is_kept(made.merge, made) }
 claim before report.render(made) { membership.combining_lets_nobody_in(made.merge, made) }
 
-fn plan_for(folder: Path) -> Text {
+fn output_for(folder: Path, wanted: CombinedFile?) -> List<u8> {
   made = plan.for_merge(merge.load(folder))
   proof membership.everyone_keeps_their_groups(made.merge, made)
   proof membership.nobody_is_let_in(made.merge, made)
+  if wanted is some(file) {
+    return account_file.write(file.kind, combined.files(made).entries(file.kind))
+  }
+
   for warning in warnings.missed_by_usermod(made) { io.print_error(warning) }
-  report.render(made)
+  report.render(made).into_bytes()
 }
 
 fn refuse(refusal: Refusal) -> u8 {
@@ -49,7 +64,7 @@ fn refuse(refusal: Refusal) -> u8 {
 
 fn main() -> u8 {
   options = cli.read<Options>("renumber") catch e { return cli.report(e) }
-  text = plan_for(options.folder.path()) catch e {
+  output = output_for(options.folder.path(), options.combined) catch e {
     return match e {
       Refusal(refusal) => refuse(refusal)
       io.Error(error) => io.report(2, "renumber: {error}")
@@ -57,6 +72,10 @@ fn main() -> u8 {
     }
   }
 
-  io.write_stdout(text) catch e { return io.report(3, "renumber: the plan is incomplete: {e}") }
+  io.write_stdout(output) catch e {
+    what = if options.combined is none { "plan" } else { "file" }
+    return io.report(3, "renumber: the {what} is incomplete: {e}")
+  }
+
   0
 }

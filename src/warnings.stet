@@ -7,25 +7,28 @@ import ./primary_groups { Mismatch }
 
 pub fn find(plan: Plan) -> List<Text> {
   merge = plan.merge
-  Kind.all.flat_map(kind => namesakes(merge, kind, plan.of(kind).accounts))
+  Kind.all.flat_map(kind => namesake_warnings(merge, kind, plan.of(kind).accounts))
     + Server.all.flat_map(server => unknown_members(merge, server))
     + primary_groups.mismatches(merge, plan).map(mismatch => two_primary_groups(merge, mismatch))
 }
 
-// These may be a line that's missing from merge.txt.
-fn namesakes(merge: Merge, kind: Kind, accounts: [Account]) -> List<Text> {
-  var first_by_name = Map<Text, Account>(), warnings = List<Text>()
+// The accounts that have one name and two owners, in the order of the later ones.
+pub fn namesakes(accounts: [Account]) -> List<(Account, Account)> {
+  var first_by_name = Map<Text, Account>(), pairs = List<(Account, Account)>()
   for account in accounts {
     first = first_by_name.get_or_insert(account.name, account)
-    if first.owner != account.owner {
-      warnings.push(
-        "{merge.label(first)} and {merge.label(account)} are planned as different {kind.name}s. "
-          + "Rename one, or add \"common {kind.name} {account.name}\" to merge.txt."
-      )
-    }
+    if first.owner != account.owner { pairs.push((first, account)) }
   }
 
-  warnings
+  pairs
+}
+
+// These may be a line that's missing from merge.txt.
+fn namesake_warnings(merge: Merge, kind: Kind, accounts: [Account]) -> List<Text> {
+  namesakes(accounts).map(((a, b)) => {
+    "{merge.label(a)} and {merge.label(b)} are planned as different {kind.name}s. "
+      + "Rename one, or add \"common {kind.name} {a.name}\" to merge.txt."
+  })
 }
 
 // Such a name lets in nobody new, or there would be no plan, but it would let in a later user.
