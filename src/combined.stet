@@ -46,14 +46,48 @@ fn final_ids(plan: SafePlan, server: Server) -> Map<Id, Id> {
 }
 
 fn joined(first: Machine, second: Machine) -> Machine {
-  Machine {
-    name: first.name,
-    users: one_line_each(first.users, second.users),
-    groups: one_line_each(first.groups, second.groups),
-  }
+  var groups = joined_groups(first.groups, second.groups)
+  add_members(edit groups, dropped_primary_groups(first.users, second.users))
+  Machine { name: first.name, users: one_line_each(first.users, second.users), groups }
 }
 
 fn one_line_each(first: [Entry], second: [Entry]) -> List<Entry> {
   names = Set.of(first.map(entry => entry.name))
   first + second.filter(entry => not names.has(entry.name))
+}
+
+fn joined_groups(first: [Entry], second: [Entry]) -> List<Entry> {
+  on_second = Map.of(second, group => (group.name, group.members))
+  var groups = one_line_each(first, second)
+  for edit group in groups {
+    if on_second.get(group.name) is some(more) { group.members.extend(more) }
+    group.members = Set.of(group.members).keys()
+  }
+
+  groups
+}
+
+data Member { login: Text, gid: Id }
+
+// The primary group of each line that the combined passwd drops, unless the kept line has it too.
+fn dropped_primary_groups(first: [Entry], second: [Entry]) -> List<Member> {
+  kept = Map.of(first, user => (user.name, user.primary_gid))
+  second.filter_map(user => {
+    gid = try user.primary_gid
+    if (try kept.get(user.name)) == gid { none } else { Member { login: user.name, gid } }
+  })
+}
+
+// Lists each on the first line that has their GID, unless a line with that GID lists them already.
+fn add_members(edit groups: List<Entry>, members: [Member]) {
+  if members.is_empty() { return }
+  var first_lines = Map<Id, Size>(), listed = Set<Member>()
+  for at, group in groups {
+    _ = first_lines.get_or_insert(group.id, at)
+    for login in group.members { listed.add(Member { login, gid: group.id }) }
+  }
+
+  for member in members {
+    if not listed.has(member) { groups[first_lines[member.gid]].members.push(member.login) }
+  }
 }

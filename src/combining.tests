@@ -454,7 +454,7 @@ test "two groups with one name get no combined file, even a passwd" with scenari
     "common group staff",
     Files { passwd: [user("ann", 1000, 50)], group: ["staff:x:50:", "lab:x:60:"] },
     Files { passwd: [user("bob", 1001, 50)], group: ["staff:x:50:", "lab:x:61:"] },
-    "--combined passwd m",
+    "--combined {each("passwd", "group")} m",
   )
     == refused([
       "a:lab and b:lab are different groups with one name. If they're the same, add "
@@ -466,4 +466,59 @@ test "only an account file can be combined" with scenarios {
   result =
     run_with_renames("--combined {each("shadow", "user", "groups", "PASSWD", "pass", "''", "")} m")
   expect result.exit_code == 2 and result.stdout == ""
+}
+
+test "the combined group file lists each server's members by their new names" with scenarios {
+  expect run_with_renames("--combined group m")
+    == printed(["staff:x:50:annb,cy", "sudo:x:27:ann", "lab:x:60:bob", "lab2:x:70:annb,cy"])
+}
+
+test "lists are joined, and a dropped line's primary group lists its user" with scenarios {
+  instructions = """
+    common users ann bob dee
+    common groups staff web
+    same group a:sudo b:wheel
+    same group a:lab b:science
+    """
+
+  a = Files {
+    passwd: [user("ann", 1000, 50), user("bob", 1001, 50), user("dee", 1002, 50)],
+    group: ["staff:x:50:", "sudo:x:27:ann,ldapadmin", "lab:x:60:", "web:x:33:bob,,ann,bob"],
+  }
+
+  b = Files {
+    passwd: [
+      user("dee", 1002, 61),
+      user("bob", 1001, 61),
+      user("ann", 1000, 61),
+      user("eve", 1003, 61),
+    ],
+    group: ["wheel:x:10:bob", "web:*:48:eve, ann", "science:x:61:bob", "staff:x:50:"],
+  }
+
+  expect run_on(instructions, a, b, "--combined group m") == printed([
+    "staff:x:50:",
+    "sudo:x:27:ann,ldapadmin",
+    "lab:x:60:dee,ann",
+    "web:x:33:bob,ann,eve",
+    "wheel:x:27:bob",
+    "science:x:60:bob",
+  ])
+}
+
+test "namesakes are refused last, users first, in the order of the second server" with scenarios {
+  arguments = "--combined {each("passwd", "group")} m"
+  a = Files { passwd: [user("ann", 1000, 50), user("bob", 1001, 50)], group: ["lab:x:50:"] }
+  b = Files { passwd: [user("bob", 1002, 60), user("ann", 1003, 60)], group: ["lab:x:60:"] }
+  result = run_on("", a, b, arguments)
+  expect result.exit_code == 1 and result.stdout == ""
+  expect result.stderr.lines().map(line => copy line.cut_text(". ").0) == [
+    "a:bob and b:bob are different users with one name",
+    "a:ann and b:ann are different users with one name",
+    "a:lab and b:lab are different groups with one name",
+    "renumber: no plan, because of 3 problems",
+  ]
+
+  listing = Files { ..a, group: ["lab:x:50:ann"] }
+  expect run_on("", listing, b, arguments) == run_on("", listing, b)
 }

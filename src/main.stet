@@ -24,6 +24,7 @@ data Options {
 
 table CombinedFile | kind: Kind {
   passwd           | :user
+  group            | :group
 }
 
 Options is cli.Cli { folder as "FOLDER", combined as "--combined" }
