@@ -73,8 +73,11 @@ data NamesInUse {
   given_twice: Set<(Server, Text)>,
   members: Set<(Server, Text)>,
   owners: Map<(Server, Text), Size>,
-  final_owners: Map<(Server, Text), Size>,
+  final_holders: Map<(Server, Text), Holder>,
 }
+
+// Who would end with a name. It's only several owners if some rename is refused.
+type Holder = owner(Size) | several
 
 fn Renames.names_in_use(self, merge: Merge, accounts: [Account]) -> NamesInUse {
   NamesInUse {
@@ -82,10 +85,19 @@ fn Renames.names_in_use(self, merge: Merge, accounts: [Account]) -> NamesInUse {
     given_twice: repeated(@asked.map(rename => (rename.server, rename.to))),
     members: if @kind is :user { listed_names(merge) } else { Set() },
     owners: Map.of(accounts, account => ((account.server, account.name), account.owner)),
-    final_owners: Map.of(accounts, account => {
-      ((account.server, @final_name(account.server, account.name)), account.owner)
-    }),
+    final_holders: @final_holders(accounts),
   }
+}
+
+fn Renames.final_holders(self, accounts: [Account]) -> Map<(Server, Text), Holder> {
+  var holders = Map<(Server, Text), Holder>()
+  for account in accounts {
+    name = (account.server, @final_name(account.server, account.name))
+    edit holder = holders.get_or_insert(name, :owner(account.owner))
+    if holder != :owner(account.owner) { holder = :several }
+  }
+
+  holders
 }
 
 fn repeated(names: [(Server, Text)]) -> Set<(Server, Text)> {
@@ -117,8 +129,8 @@ fn NamesInUse.objection_to(self, rename: Rename) -> Objection? {
   if @owners.has(new_name) { return :taken }
   if @given_twice.has(new_name) { return :given_twice }
   if @members.has(new_name) { return :listed }
-  namesake = try @final_owners.get((rename.server.other(), rename.to))
-  if @owners.get(old_name) != namesake { :namesake } else { none }
+  holder = try @final_holders.get((rename.server.other(), rename.to))
+  if holder is :owner(owner) and @owners.get(old_name) == owner { none } else { :namesake }
 }
 
 fn problem(merge: Merge, rename: Rename, objection: Objection) -> Text {

@@ -78,6 +78,12 @@ test "a name can't be one that a stranger on the other server ends with" {
   expect problems("rename {kind} b:bob x\nrename {kind} a:cy x\nsame {kind} a:cy b:bob") == []
 }
 
+test "a stranger counts, even if the same person is to have that name there too" {
+  expect problems(
+    "same user a:cy b:bob\nrename user a:ann x\nrename user a:cy x\nrename user b:bob x"
+  ).last() == "merge.txt:5: can't rename b:bob to x: a different person on a ends with that name"
+}
+
 test "renames wait until there's no conflict, and member lists wait for them" {
   expect problems("rename user b:ann bob\ncommon user ann\npin users a:ann b:ann") is [conflict]
     and conflict.starts_with("conflicting pins: ")
