@@ -20,6 +20,7 @@ data World {
   file_ids: List<Int> = [],              // Each row owns one file, at the same position.
   primary_gids: Map<Size, Int> = Map(),  // for each user's row
   merge_text: Text = "servers a b\n",
+  old_names: Map<Size, Text> = Map(),  // for each row that merge.txt renames
 }
 
 fn Row.is_beside(self, other: Row) -> Bool {
@@ -140,11 +141,30 @@ fn World.add_memberships(edit self, edit rng: random.Rng, at: Size) {
   }
 }
 
+// Does what usermod -l or groupmod -n would.
+fn World.rename(edit self, at: Size, name: Str) {
+  row = copy @rows[at]
+  @rows[at].name = name
+  for edit group in @rows {
+    if row.is_group or group.server != row.server { continue }
+    for edit member in group.members {
+      if member == row.name { member = name }
+    }
+  }
+}
+
+fn World.before_renames(self) -> World {
+  var world = copy self
+  for at, name in @old_names { world.rename(at, name) }
+  world
+}
+
 fn World.write_files(self) {
   write_file("in/merge.txt", @merge_text)
+  rows = @before_renames().rows
   for server in ["a", "b"] {
     var passwd = "", group = ""
-    for at, row in @rows {
+    for at, row in rows {
       if row.server != server { continue }
       if row.is_group {
         group.add("{row.name}:x:{row.id}:{row.members.join(",")}\n")
@@ -192,6 +212,8 @@ fn World.run(edit self, server: Str, command: [Str]) {
     ["usermod", "-u", id, "-o", name] => @renumber(@position(server, false, name), number(id), true)
     ["groupmod", "-g", id, name] => @renumber(@position(server, true, name), number(id), false)
     ["groupmod", "-g", id, "-o", name] => @renumber(@position(server, true, name), number(id), true)
+    ["usermod", "-l", to, name] => @rename(@position(server, false, name), to)
+    ["groupmod", "-n", to, name] => @rename(@position(server, true, name), to)
     else => panic("an unknown command: {command.join(" ")}")
   }
 }
@@ -223,6 +245,7 @@ fn World.groups_of_person(self, who: Int) -> Set<Int> {
 fn expect_safe_to_stop(start: World, now: World) {
   for at, row in now.rows {
     if row.is_pinned { expect row.id == start.rows[at].id }
+    expect now.rows.count(other => other.is_beside(row) and other.name == row.name) == 1
     for stranger in now.rows.filter(other => other.is_beside(row) and other.who != row.who) {
       expect stranger.id != row.id and stranger.id != now.file_ids[at]
     }
@@ -284,14 +307,29 @@ fn World.take_steps(edit self, start: World, server: Str, lines: [Text]) -> List
   moves
 }
 
-fn expect_headings(moves: [Move]) {
+// Follows the renames that the lines have to begin with, and returns how many there are.
+fn World.take_renames(edit self, start: World, server: Str, lines: [Text]) -> Int {
+  renamed = start.old_names.keys().filter(at => start.rows[at].server == server)
+  for step, at in renamed.sorted_by(at => (start.rows[at].is_group, at)) {
+    row = start.rows[at]
+    expect lines[2 * step]
+      == "  {step + 1}. Rename {noun(row.is_group)} {start.old_names[at]} to {row.name}"
+    @run(server, lines[2 * step + 1].words().list())
+    expect @rows[at].name == row.name
+    expect_safe_to_stop(start, self)
+  }
+
+  renamed.size
+}
+
+fn expect_headings(moves: [Move], renames: Int) {
   for at, move in moves {
-    var heading =
-      "  {at + 1}. Move {noun(move.is_group)} {move.names.join(", ")} from {move.from} to {move.to}"
+    position = renames + at + 1
+    var heading = "  {position}. Move {noun(move.is_group)} {move.names.join(", ")} from {move.from} to {move.to}"
     later = moves[at + 1..]
     if later.find_where(other => other.is_group == move.is_group and other.names == move.names)
         is some(back) {
-      heading.add(", a spare, until step {at + back + 2}")
+      heading.add(", a spare, until step {position + back + 1}")
 
       // A spare is only for a cycle, in which each move takes the number that the last one left.
       expect back > 0 and later[back].to != move.from
@@ -302,14 +340,16 @@ fn expect_headings(moves: [Move]) {
   }
 }
 
-fn summary_line(start: World, server: Str, moves: [Move]) -> Text {
+fn summary_line(start: World, server: Str, moves: [Move], renames: Int) -> Text {
   counts = [false, true].map(is_group => {
     moved = Set.of(moves.filter(move => move.is_group == is_group).flat_map(move => move.names))
     total = start.rows.count(row => row.server == server and row.is_group == is_group)
     "{moved.size} of {total.with_noun(noun(is_group))}"
   })
 
-  "  {server}: move {counts[0]} and {counts[1]}, in {moves.size.with_noun("step")}"
+  renaming = if renames > 0 { "and rename {renames}, " } else { "" }
+  steps = (renames + moves.size).with_noun("step")
+  "  {server}: move {counts[0]} and {counts[1]}, {renaming}in {steps}"
 }
 
 // The table of final numbers, with single spaces between its columns.
@@ -391,16 +431,18 @@ fn World.primary_group_warnings(self) -> List<Text> {
 }
 
 fn follow(start: World, plan: Str) {
-  var now = copy start, summary = List<Text>(), all_moves = List<Move>()
+  var now = start.before_renames(), summary = List<Text>(), all_moves = List<Move>()
   for server in ["a", "b"] {
-    lines = section(plan, "Steps on {server}")
-    moves = now.take_steps(start, server, lines.filter(line => line != "  There are none."))
-    expect_headings(moves)
-    summary.push(summary_line(start, server, moves))
+    lines = section(plan, "Steps on {server}").filter(line => line != "  There are none.")
+    renames = now.take_renames(start, server, lines)
+    moves = now.take_steps(start, server, lines[2 * renames..])
+    expect_headings(moves, renames)
+    summary.push(summary_line(start, server, moves, renames))
     all_moves.append(moves)
   }
 
   expect_finished(start, now)
+  expect plan.contains("A rename leaves") == not start.old_names.is_empty()
   expect section(plan, "Renumbering plan for a and b") == summary
   warnings = section(plan, "Check these first")
   expect warnings
@@ -497,4 +539,83 @@ test "the rules hold however the two servers' names are tangled" with scenarios 
   })
 
   expect tally.settled_names >= 100
+}
+
+// A new name for the row at this position.
+data Wish { at: Size, to: Text }
+
+fn World.made_up_wishes(self, edit rng: random.Rng) -> List<Wish> {
+  names = few_names + ["gus", "hal", "ida", "jo", "kit", "+x"]
+  List.filled_by(rng.below(8), _ => Wish {
+    at: rng.below(@rows.size),
+    to: names[rng.below(names.size)],
+  })
+}
+
+// The ticket's four reasons, for one of the wishes.
+fn World.is_refused(self, wish: Wish, wishes: [Wish]) -> Bool {
+  row = @rows[wish.at]
+  if wishes.count(other => other.at == wish.at) > 1 or wish.to == "+x" { return true }
+  for at, other in @rows {
+    final = wishes.last_where(each_wish => each_wish.at == at)?.to else other.name
+    if other.is_beside(row) {
+      gets_it = at != wish.at and wishes.has(Wish { at, to: wish.to })
+      if other.name == wish.to or gets_it { return true }
+    } else if other.server == row.server {
+      if other.members.has(wish.to) { return true }
+    } else if other.is_group == row.is_group and other.who != row.who and final == wish.to {
+      return true
+    }
+  }
+
+  false
+}
+
+fn World.rename_line(self, wish: Wish) -> Text {
+  row = @rows[wish.at]
+  "rename {noun(row.is_group)} {row.server}:{row.name} {wish.to}\n"
+}
+
+// Drops each wish that's rightly refused, until the rest can be granted. Returns how many went.
+fn World.settle_wishes(self, edit wishes: List<Wish>) -> Int {
+  var settled = 0
+  @write_files()
+  loop {
+    refused = wishes.filter(wish => @is_refused(wish, wishes))
+    if refused.is_empty() { return settled }
+    write_file("in/merge.txt", @merge_text + wishes.map(wish => @rename_line(wish)).join(""))
+    result = run_command("in")
+    expect result.exit_code == 1 and result.stdout == ""
+    expect result.stderr.lines().filter_map(line => copy (try line.split_text(": ").get(1)))
+      == refused.sorted_by(wish => @rows[wish.at].is_group).map(wish => {
+        "can't rename {@rows[wish.at].server}:{@rows[wish.at].name} to {wish.to}"
+      }) + ["no plan, because of {refused.size.with_noun("problem")}"]
+
+    wishes.retain(wish => not refused.has(wish))
+    settled += refused.size
+  }
+}
+
+fn World.grant(edit self, wish: Wish) {
+  @merge_text.add(@rename_line(wish))
+  @old_names[wish.at] = @rows[wish.at].name
+  @rename(wish.at, wish.to)
+}
+
+test "a rename is refused for just the ticket's reasons, and the rest can be followed"
+    with scenarios {
+  var tally = Tally {}, refused = 0, granted = 0
+  scenarios.run(main.main, autostart: false, () => {
+    for seed in 0..300 {
+      var world = tangled_world(u64(seed)), rng = random.new(u64(seed + 1000))
+      if world.has_conflicting_pins() { continue }
+      var wishes = world.made_up_wishes(edit rng)
+      refused += world.settle_wishes(edit wishes)
+      granted += wishes.size
+      for wish in wishes { world.grant(wish) }
+      tally.walk_through(world)
+    }
+  })
+
+  expect refused >= 100 and granted >= 100
 }
