@@ -430,7 +430,8 @@ fn World.primary_group_warnings(self) -> List<Text> {
   lines
 }
 
-fn follow(start: World, plan: Str) {
+// Returns the servers as the plan leaves them.
+fn follow(start: World, plan: Str) -> World {
   var now = start.before_renames(), summary = List<Text>(), all_moves = List<Move>()
   for server in ["a", "b"] {
     lines = section(plan, "Steps on {server}").filter(line => line != "  There are none.")
@@ -452,6 +453,8 @@ fn follow(start: World, plan: Str) {
     expect printed.map(line => line.words().list().join(" ")) == table_lines(start, now, is_group)
     expect_new_numbers(start, now, all_moves, is_group)
   }
+
+  now
 }
 
 fn World.has_conflicting_pins(self) -> Bool {
@@ -503,7 +506,7 @@ fn World.settle_lists(edit self) -> Int {
 
 data Tally { refusals: Int = 0, settled_names: Int = 0, plans_with_spares: Int = 0 }
 
-fn Tally.walk_through(edit self, take made_up: World) {
+fn Tally.walk_through(edit self, take made_up: World) -> World? {
   var world = made_up
   world.write_files()
   if world.has_conflicting_pins() {
@@ -512,21 +515,21 @@ fn Tally.walk_through(edit self, take made_up: World) {
       and result.stdout == ""
       and result.stderr.starts_with("conflicting pins: ")
     @refusals += 1
-    return
+    return none
   }
 
   @settled_names += world.settle_lists()
   result = run_command("in")
   expect result.exit_code == 0
-  follow(world, result.stdout)
   if result.stdout.contains("a spare") { @plans_with_spares += 1 }
+  follow(world, result.stdout)
 }
 
 test "every rule holds after every printed command, and the plan says what they do" with scenarios {
   pool = each(number_pools)
   var tally = Tally {}
   scenarios.run(main.main, autostart: false, () => {
-    for seed in 0..200 { tally.walk_through(made_up_world(u64(seed), pool)) }
+    for seed in 0..200 { _ = tally.walk_through(made_up_world(u64(seed), pool)) }
   })
 
   expect tally.refusals >= 10 and tally.plans_with_spares >= 10
@@ -535,7 +538,7 @@ test "every rule holds after every printed command, and the plan says what they 
 test "the rules hold however the two servers' names are tangled" with scenarios {
   var tally = Tally {}
   scenarios.run(main.main, autostart: false, () => {
-    for seed in 0..300 { tally.walk_through(tangled_world(u64(seed))) }
+    for seed in 0..300 { _ = tally.walk_through(tangled_world(u64(seed))) }
   })
 
   expect tally.settled_names >= 100
@@ -613,9 +616,117 @@ test "a rename is refused for just the ticket's reasons, and the rest can be fol
       refused += world.settle_wishes(edit wishes)
       granted += wishes.size
       for wish in wishes { world.grant(wish) }
-      tally.walk_through(world)
+      _ = tally.walk_through(world)
     }
   })
 
   expect refused >= 100 and granted >= 100
+}
+
+// The row on a that has the name of this one on b.
+fn World.twin_of(self, row: Row) -> Size? {
+  if row.server == "a" { return none }
+  @rows.find_where(
+    other => other.server == "a" and other.is_group == row.is_group and other.name == row.name
+  )
+}
+
+// The rows on b whose names are a stranger's on a.
+fn World.namesakes(self) -> List<Size> {
+  List
+    .filled_by(@rows.size, at => Size(at))
+    .filter(at => @twin_of(@rows[at]) is some(twin) and @rows[twin].who != @rows[at].who)
+}
+
+fn World.combined_passwd(self) -> Text {
+  kept = @primary_gids.keys().filter(at => @twin_of(@rows[at]) is none)
+  kept.map(at => "{@rows[at].name}:x:{@rows[at].id}:{@primary_gids[at]}::/:\n").join("")
+}
+
+fn World.combined_group(self) -> Text {
+  var lines = List<Row>()
+  for row in @rows {
+    if not row.is_group { continue }
+    if @twin_of(row) is none { lines.push(Row { ..row, members: [] }) }
+    edit line = lines.first_where(line => line.name == row.name) else panic("it was just added")
+    for member in row.members { _ = line.members.push_unique(member) }
+  }
+
+  for at, gid in @primary_gids {
+    name = @rows[at].name
+    kept = @twin_of(@rows[at]) else continue
+    if @primary_gids[kept] == gid { continue }
+    if lines.any(line => line.id == gid and line.members.has(name)) { continue }
+    edit line = lines.first_where(line => line.id == gid) else panic("no line has GID {gid}")
+    line.members.push(name)
+  }
+
+  lines.map(line => "{line.name}:x:{line.id}:{line.members.join(",")}\n").join("")
+}
+
+// This goes by what logging in would give, and not by the rules for making the files.
+fn World.expect_nobody_harmed(self, passwd: Str, group: Str) {
+  users = passwd.lines().map(line => line.split(':').list())
+  groups = group.lines().map(line => line.split(':').list())
+  for at, row in @rows {
+    lines = if row.is_group { groups[..] } else { users[..] }
+    [line] = lines.filter(fields => fields[0] == row.name) else panic("{row.name} needs one line")
+    expect number(line[2]) == row.id
+    if row.is_group { continue }
+    listing = groups.filter(fields => fields[3].split(',').has(row.name))
+    gids = Set.of(listing.map(fields => number(fields[2])) + [number(line[3])])
+    logins = @primary_gids.keys().filter(other => @rows[other].who == row.who)
+    expect gids.has_all(Set.of(@gids_of(at)))
+    expect Set.of(logins.flat_map(login => @gids_of(login))).has_all(gids)
+  }
+}
+
+// Returns false if the files are rightly refused.
+fn World.check_combined_files(self) -> Bool {
+  passwd = run_command("--combined passwd in")
+  group = run_command("--combined group in")
+  problems = @namesakes().map(at => {
+    row = @rows[at]
+    "a:{row.name} and b:{row.name} are different {noun(row.is_group)}s with one name"
+  })
+
+  if not problems.is_empty() {
+    expect passwd == group and group.exit_code == 1 and group.stdout == ""
+    expect group.stderr.lines().map(line => copy line.cut_text(". ").0)
+      == problems + ["renumber: no plan, because of {problems.size.with_noun("problem")}"]
+    return false
+  }
+
+  expect passwd.exit_code == 0 and passwd.stdout == @combined_passwd()
+  expect group.exit_code == 0 and group.stdout == @combined_group()
+  @expect_nobody_harmed(passwd.stdout, group.stdout)
+  true
+}
+
+test "the combined files are those of the servers that the plan leaves" with scenarios {
+  is_tangled = each(true, false)
+  var tally = Tally {}, combined = 0, refused = 0
+  scenarios.run(main.main, autostart: false, () => {
+    for seed in 0..300 {
+      var world = if is_tangled {
+        tangled_world(u64(seed))
+      } else {
+        made_up_world(u64(seed), number_pools[0])
+      }
+
+      if world.has_conflicting_pins() { continue }
+      var rng = random.new(u64(seed + 1000))
+      var wishes = world.made_up_wishes(edit rng)
+      _ = world.settle_wishes(edit wishes)
+      for wish in wishes { world.grant(wish) }
+      if seed % 2 > 0 {
+        for at in world.namesakes() { world.grant(Wish { at, to: "new{at}" }) }
+      }
+
+      end = tally.walk_through(world) else panic("there's no conflict")
+      if end.check_combined_files() { combined += 1 } else { refused += 1 }
+    }
+  })
+
+  expect combined >= 100 and refused >= 10
 }
