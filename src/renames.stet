@@ -35,13 +35,17 @@ fn Renames.final_name(self, server: Server, name: Text) -> Text {
   if @positions.get((server, name)) is some(at) { @asked[at].to } else { name }
 }
 
+fn Renames.apply(self, server: Server, edit name: Text) {
+  if @positions.get((server, name)) is some(at) { name = @asked[at].to }
+}
+
 // The renames, in the order of these accounts.
 pub fn Renames.steps(self, accounts: [Account]) -> List<Rename> {
   accounts.filter_map(account => @asked[try @positions.get((account.server, account.name))])
 }
 
 pub fn Renames.rename_accounts(self, edit accounts: List<Account>) {
-  for edit account in accounts { account.name = @final_name(account.server, account.name) }
+  for edit account in accounts { @apply(account.server, edit account.name) }
 }
 
 // Does to both servers' files what usermod -l and groupmod -n would.
@@ -51,10 +55,10 @@ pub fn rename_files(edit merge: Merge, users: Renames, groups: Renames) {
 }
 
 fn rename_on(edit machine: Machine, server: Server, users: Renames, groups: Renames) {
-  for edit user in machine.users { user.name = users.final_name(server, user.name) }
+  for edit user in machine.users { users.apply(server, edit user.name) }
   for edit group in machine.groups {
-    group.name = groups.final_name(server, group.name)
-    for edit member in group.members { member = users.final_name(server, member) }
+    groups.apply(server, edit group.name)
+    for edit member in group.members { users.apply(server, edit member) }
   }
 }
 
