@@ -94,7 +94,7 @@ pub spec fn combining_lets_nobody_in(merge: Merge, plan: Plan) -> Bool {
 }
 
 pub proof fn everyone_keeps_their_groups(merge: Merge, plan: Plan) {
-  require plan.is_for(merge), every machine in merge.machines { machine.has_primary_groups() }
+  require plan.covers(merge)
   claim is_kept(merge, plan)
 
   on_one_server(merge.machines[0], :first, plan.groups)
@@ -112,7 +112,7 @@ proof fn on_one_server(machine: Machine, server: Server, plan: SafePlan) {
 }
 
 pub proof fn nobody_is_let_in(merge: Merge, plan: Plan) {
-  require plan.is_for(merge), merge.has_distinct_logins()
+  require plan.covers(merge)
   require not has_intruder(merge, plan.users.accounts, plan.groups.accounts)
   claim combining_lets_nobody_in(merge, plan)
 

@@ -29,8 +29,15 @@ pub spec fn Machine.has_primary_groups(self) -> Bool {
   }
 }
 
-pub spec fn Merge.has_distinct_logins(self) -> Bool {
-  every machine in @machines { machine.users.all_distinct(user => user.name) }
+pub spec fn Machine.has_distinct_names(self) -> Bool {
+  @users.all_distinct(user => user.name) and @groups.all_distinct(group => group.name)
+}
+
+// No file has a name twice, and each user's primary group is in their server's.
+pub spec fn Merge.is_consistent(self) -> Bool {
+  every machine in @machines {
+    machine.has_distinct_names() and machine.has_primary_groups()
+  }
 }
 
 fn merge_path(folder: Path) -> Path { "{folder}/merge.txt" }
@@ -67,11 +74,7 @@ pub fn load(folder: Path) -> Merge {
     }
   }
 
-  claim if succeeds {
-    every machine in result.machines { machine.has_primary_groups() }
-  }
-
-  claim if succeeds { result.has_distinct_logins() }
+  claim if succeeds { result.is_consistent() }
 
   wishes = merge_file.parse(io.read_text(merge_path(folder)))
   var reasons = List<Text>()

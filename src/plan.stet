@@ -5,8 +5,8 @@ import ./intruders { has_intruder }
 import ./merge { Merge }
 import ./numbering
 import ./ordering
-import ./renames { Rename, Renames }
-import ./roster { Roster, has_all_named, is_roster_of }
+import ./renames { Rename, Renames, are_allowed, are_renamed, asked_in, has_new_names }
+import ./roster { Roster, has_all_named, is_roster_of, lists_everyone }
 import ./safety { SafePlan }
 
 pub data Plan {
@@ -23,36 +23,73 @@ pub fn Plan.of(self, kind: Kind) -> read SafePlan {
   }
 }
 
-// What was rehearsed is every account of this merge, with its people and its pins.
-pub spec fn Plan.is_for(self, merge: Merge) -> Bool {
-  is_roster_of(@users.accounts, merge, :user)
-    and is_roster_of(@groups.accounts, merge, :group)
-    and has_all_named(@users.accounts, merge, :user)
-    and has_all_named(@groups.accounts, merge, :group)
+// These are the accounts of the files, with merge.txt's people and pins, and no conflict.
+spec fn is_sound_roster(accounts: [Account], merge: Merge, kind: Kind) -> Bool {
+  is_roster_of(accounts, merge, kind)
+    and has_all_named(accounts, merge, kind)
+    and is_free_of_conflicts(accounts)
+}
+
+spec fn is_renamed_roster(accounts: [Account], loaded: Merge, kind: Kind) -> Bool {
+  opaque
+
+  any before: List<Account> {
+    is_sound_roster(before, loaded, kind)
+      and are_allowed(asked_in(loaded, kind), before, loaded, kind)
+      and are_renamed(before, accounts, asked_in(loaded, kind))
+  }
+}
+
+// What was rehearsed is every account that was loaded, with its people, its pins and its new name.
+pub spec fn Plan.is_for(self, loaded: Merge) -> Bool {
+  is_renamed_roster(@users.accounts, loaded, :user)
+    and is_renamed_roster(@groups.accounts, loaded, :group)
+    and has_new_names(loaded, @merge)
+}
+
+// The plan's accounts are those of these files.
+pub spec fn Plan.covers(self, merge: Merge) -> Bool {
+  merge.is_consistent()
+    and lists_everyone(@users.accounts, merge, :user)
+    and lists_everyone(@groups.accounts, merge, :group)
 }
 
 spec fn is_cause_to_refuse(accounts: [Account], merge: Merge, kind: Kind) -> Bool {
   is_roster_of(accounts, merge, kind)
-    and not (has_all_named(accounts, merge, kind) and is_free_of_conflicts(accounts))
+    and not (has_all_named(accounts, merge, kind)
+      and is_free_of_conflicts(accounts)
+      and are_allowed(asked_in(merge, kind), accounts, merge, kind))
+}
+
+spec fn lets_someone_in(
+  loaded: Merge,
+  renamed: Merge,
+  users: [Account],
+  groups: [Account],
+) -> Bool {
+  has_new_names(loaded, renamed)
+    and is_renamed_roster(users, loaded, :user)
+    and is_renamed_roster(groups, loaded, :group)
+    and has_intruder(renamed, users, groups)
 }
 
 pub fn for_merge(take merge: Merge) -> Plan {
-  proved require merge.has_distinct_logins()
-  claim if succeeds { result.is_for(merge) }
+  proved require merge.is_consistent()
+  claim if succeeds { result.is_for(old merge) and result.covers(result.merge) }
   claim if succeeds {
-    not has_intruder(merge, result.users.accounts, result.groups.accounts)
+    not has_intruder(result.merge, result.users.accounts, result.groups.accounts)
   }
 
-  // It only refuses for a conflict, an account that doesn't exist, or a name that lets someone in.
+  // It only refuses for a conflict, an account that doesn't exist, a rename that isn't allowed, or
+  // a name that lets someone in.
   claim if fails {
     (any accounts: List<Account> {
-      is_cause_to_refuse(accounts, merge, :user) or is_cause_to_refuse(accounts, merge, :group)
+      is_cause_to_refuse(accounts, old merge, :user)
+        or is_cause_to_refuse(accounts, old merge, :group)
     })
-      or any users: List<Account> {
-        any groups: List<Account> {
-          is_roster_of(users, merge, :user)
-            and is_roster_of(groups, merge, :group)
-            and has_intruder(merge, users, groups)
+      or any renamed: Merge {
+        any users: List<Account> {
+          any groups: List<Account> { lets_someone_in(old merge, renamed, users, groups) }
         }
       }
   }
@@ -63,6 +100,11 @@ pub fn for_merge(take merge: Merge) -> Plan {
   refuse_if_any(reasons)
   refuse_if_any(conflicts.explain(merge, users) + conflicts.explain(merge, groups))
 
+  spec loaded = merge
+  spec old_users = users.accounts
+  spec old_groups = groups.accounts
+  proof roster.has_distinct_names(old_users, loaded, :user)
+  proof roster.has_distinct_names(old_groups, loaded, :group)
   user_renames = Renames.new(merge, :user)
   group_renames = Renames.new(merge, :group)
   refuse_if_any(
@@ -73,6 +115,16 @@ pub fn for_merge(take merge: Merge) -> Plan {
   user_renames.rename_accounts(edit users.accounts)
   group_renames.rename_accounts(edit groups.accounts)
   renames.rename_files(edit merge, user_renames, group_renames)
+  proof renames.new_names_are_free(old_users, loaded, :user)
+  proof renames.new_names_are_free(old_groups, loaded, :group)
+  proof renames.files_stay_consistent(loaded, merge)
+  proof renames.accounts_still_match(old_users, users.accounts, loaded, merge, :user)
+  proof renames.accounts_still_match(old_groups, groups.accounts, loaded, merge, :group)
+  proof roster.has_distinct_names(users.accounts, merge, :user)
+  prove is_renamed_roster(users.accounts, loaded, :user)
+  prove is_renamed_roster(groups.accounts, loaded, :group)
+  prove lets_someone_in(loaded, merge, users.accounts, groups.accounts)
+    == has_intruder(merge, users.accounts, groups.accounts)
 
   refuse_if_any(intruders.explain(merge, users.accounts, groups.accounts))
   Plan { renames: steps, merge, users: make(users.accounts), groups: make(groups.accounts) }

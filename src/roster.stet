@@ -44,6 +44,11 @@ pub proof fn has_just_the_entries(accounts: [Account], merge: Merge, kind: Kind)
   claim has_entries(accounts, :second, merge.machines[1].entries(kind))
 }
 
+pub proof fn has_distinct_names(accounts: [Account], merge: Merge, kind: Kind) {
+  require lists_everyone(accounts, merge, kind), merge.is_consistent()
+  claim accounts.all_distinct(account => (account.server, account.name))
+}
+
 spec fn has_name(account: Account, word: AccountName) -> Bool {
   account.server == word.server and account.name == word.name
 }
