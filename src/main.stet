@@ -12,6 +12,7 @@ import ./ids { Kind, Refusal }
 import ./membership
 import ./merge
 import ./plan
+import ./renaming
 import ./report
 import ./warnings
 
@@ -44,6 +45,11 @@ claim never uses Stdout except [io.write_stdout, cli.read, cli.report]
 // With that plan, everyone ends up in the groups they started in, and in no others.
 claim before report.render(made) { membership.is_kept(made.merge, made) }
 claim before report.render(made) { membership.combining_lets_nobody_in(made.merge, made) }
+
+// Its renames never give two accounts one name, or change whom a list names.
+claim before report.render(made) {
+  any merge.load returned loaded { renaming.is_safe(loaded, made.renames) }
+}
 
 fn output_for(folder: Path, wanted: CombinedFile?) -> List<u8> {
   made = plan.for_merge(merge.load(folder))

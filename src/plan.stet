@@ -6,6 +6,7 @@ import ./merge { Merge }
 import ./numbering
 import ./ordering
 import ./renames { Rename, Renames, are_allowed, are_renamed, asked_in, has_new_names }
+import ./renaming
 import ./roster { Roster, has_all_named, is_roster_of, lists_everyone }
 import ./safety { SafePlan }
 
@@ -76,6 +77,7 @@ spec fn lets_someone_in(
 pub fn for_merge(take merge: Merge) -> Plan {
   proved require merge.is_consistent()
   claim if succeeds { result.is_for(old merge) and result.covers(result.merge) }
+  claim if succeeds { renaming.is_safe(old merge, result.renames) }
   claim if succeeds {
     not has_intruder(result.merge, result.users.accounts, result.groups.accounts)
   }
@@ -111,12 +113,14 @@ pub fn for_merge(take merge: Merge) -> Plan {
     user_renames.explain(merge, users.accounts) + group_renames.explain(merge, groups.accounts)
   )
 
-  steps = user_renames.steps(users.accounts) + group_renames.steps(groups.accounts)
+  user_steps = user_renames.steps(users.accounts)
+  group_steps = group_renames.steps(groups.accounts)
   user_renames.rename_accounts(edit users.accounts)
   group_renames.rename_accounts(edit groups.accounts)
   renames.rename_files(edit merge, user_renames, group_renames)
   proof renames.new_names_are_free(old_users, loaded, :user)
   proof renames.new_names_are_free(old_groups, loaded, :group)
+  proof renaming.planned_steps_are_safe(loaded, old_users, old_groups, user_steps, group_steps)
   proof renames.files_stay_consistent(loaded, merge)
   proof renames.accounts_still_match(old_users, users.accounts, loaded, merge, :user)
   proof renames.accounts_still_match(old_groups, groups.accounts, loaded, merge, :group)
@@ -127,7 +131,12 @@ pub fn for_merge(take merge: Merge) -> Plan {
     == has_intruder(merge, users.accounts, groups.accounts)
 
   refuse_if_any(intruders.explain(merge, users.accounts, groups.accounts))
-  Plan { renames: steps, merge, users: make(users.accounts), groups: make(groups.accounts) }
+  Plan {
+    renames: user_steps + group_steps,
+    merge,
+    users: make(users.accounts),
+    groups: make(groups.accounts),
+  }
 }
 
 pub fn make(accounts: [Account]) -> SafePlan {

@@ -25,8 +25,8 @@ spec fn asked_by(instruction: Instruction, kind: Kind) -> List<Rename> {
   })
 }
 
-spec fn position_of(server: Server, name: Text, asked: [Rename]) -> Size? {
-  Size.of(try asked.find_last_where(rename => rename.server == server and rename.from == name))
+spec fn position_of(server: Server, name: Text, asked: [Rename]) -> Int? {
+  asked.find_last_where(rename => rename.server == server and rename.from == name)
 }
 
 pub spec fn new_name(server: Server, name: Text, asked: [Rename]) -> Text {
@@ -65,6 +65,17 @@ pub spec fn are_allowed(asked: [Rename], accounts: [Account], merge: Merge, kind
         and not has_name(accounts, rename.server, rename.to)
         and not (kind is :user and lists_name(merge.machine(rename.server), rename.to))
         and not makes_namesakes(rename, asked, accounts)
+    }
+}
+
+// Each step is one that's asked for, and each account whose name changes has one.
+pub spec fn are_steps_for(steps: [Rename], accounts: [Account], asked: [Rename]) -> Bool {
+  (every step in steps {
+    asked.has(step) and has_name(accounts, step.server, step.from)
+  })
+    and every account in accounts {
+      (any step in steps { step.server == account.server and step.from == account.name })
+        or new_name(account.server, account.name, asked) == account.name
     }
 }
 
@@ -123,7 +134,7 @@ pub spec fn has_new_names(loaded: Merge, renamed: Merge) -> Bool {
 pub type Renames {
   pub readonly kind: Kind,
   pub readonly asked: List<Rename>,
-  positions: Map<(Server, Text), Size>,
+  positions: Map<(Server, Text), Int>,
 }
   claim every name: (Server, Text) { @positions.get(name) == position_of(name.0, name.1, @asked) }
 
@@ -145,7 +156,7 @@ pub fn Renames.new(merge: Merge, kind: Kind) -> Renames {
     }
   }
 
-  var positions = Map<(Server, Text), Size>()
+  var positions = Map<(Server, Text), Int>()
   for at, rename in asked { positions[(rename.server, rename.from)] = at }
 
   Renames { kind, asked, positions }
@@ -165,14 +176,7 @@ fn Renames.apply(self, server: Server, edit name: Text) {
 
 // The renames, in the order of these accounts.
 pub fn Renames.steps(self, accounts: [Account]) -> List<Rename> {
-  claim every step in result {
-    @asked.has(step) and has_name(accounts, step.server, step.from)
-  }
-
-  claim every account in accounts {
-    (any step in result { step.server == account.server and step.from == account.name })
-      or new_name(account.server, account.name, @asked) == account.name
-  }
+  claim are_steps_for(result, accounts, @asked)
 
   accounts.filter_map(account => @asked[try @positions.get((account.server, account.name))])
 }

@@ -23,6 +23,11 @@ pub proof fn new_names_are_free(accounts: [Account], merge: Merge, kind: Kind) {
   roster.has_just_the_entries(accounts, merge, kind)
 }
 
+pub proof fn gets_what_was_asked(rename: Rename, merge: Merge, kind: Kind) {
+  require are_free(merge, kind), asked_in(merge, kind).has(rename)
+  claim new_name(rename.server, rename.from, asked_in(merge, kind)) == rename.to
+}
+
 proof fn names_stay_distinct(merge: Merge, server: Server, kind: Kind) {
   require are_free(merge, kind), merge.is_consistent()
   claim merge.machine(server)
