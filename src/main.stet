@@ -51,6 +51,21 @@ claim before report.render(made) {
   any merge.load returned loaded { renaming.is_safe(loaded, made.renames) }
 }
 
+// A file is only printed from a merged server in which nobody loses a group or gains one.
+claim before combined.files(made) {
+  any merge.load returned loaded {
+    made.is_for(loaded) and renaming.is_safe(loaded, made.renames)
+  }
+}
+
+claim before combined.files(made) { membership.is_kept(made.merge, made) }
+
+claim before account_file.write(kind, entries) {
+  any combined.files(made) returned merged {
+    combined.harms_nobody(merged, made) and entries == merged.entries(kind)
+  }
+}
+
 fn output_for(folder: Path, wanted: CombinedFile?) -> List<u8> {
   made = plan.for_merge(merge.load(folder))
   proof membership.everyone_keeps_their_groups(made.merge, made)

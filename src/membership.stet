@@ -11,7 +11,7 @@ import ./roster { lists_everyone, stands_for }
 import ./safety { SafePlan, id_after, number_after }
 
 // Logging in gives the user this GID, once the first `done` of the groups' steps have been taken.
-spec fn has_gid(
+pub spec fn has_gid(
   user: Entry,
   gid: Int,
   groups: [Entry],
@@ -68,7 +68,7 @@ pub spec fn is_kept(merge: Merge, plan: Plan) -> Bool {
 }
 
 // At the end, logging in to one of the two servers gives this UID this GID.
-spec fn ends_with_gid(uid: Int, gid: Int, merge: Merge, plan: Plan) -> Bool {
+pub spec fn ends_with_gid(uid: Int, gid: Int, merge: Merge, plan: Plan) -> Bool {
   any server: Server {
     machine = merge.machine(server)
     any user in machine.users {
