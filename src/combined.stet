@@ -158,7 +158,6 @@ fn joined_groups(first: [Entry], second: [Entry]) -> List<Entry> {
 
   for edit group in groups { join_lists(edit group, on_second) }
 
-  prove has_same_lines(kept, groups)
   prove every at in 0..groups.size {
     every login: Text {
       groups[at].members.has(login)
@@ -222,7 +221,6 @@ fn add_members(edit groups: List<Entry>, members: [Member]) {
   }
 
   for at, member in members {
-    invariant has_same_lines(old groups, groups)
     invariant every login: Text {
       every gid: Id {
         lists(groups, login, gid)

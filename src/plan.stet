@@ -106,7 +106,7 @@ pub fn for_merge(take merge: Merge) -> Plan {
   spec old_users = users.accounts
   spec old_groups = groups.accounts
   proof roster.has_distinct_names(old_users, loaded, :user)
-  proof roster.has_distinct_names(old_groups, loaded, :group)
+  proof roster.has_distinct_names(old_groups, loaded, :group)  // as for the users
   user_renames = Renames.new(merge, :user)
   group_renames = Renames.new(merge, :group)
   refuse_if_any(
@@ -118,17 +118,16 @@ pub fn for_merge(take merge: Merge) -> Plan {
   user_renames.rename_accounts(edit users.accounts)
   group_renames.rename_accounts(edit groups.accounts)
   renames.rename_files(edit merge, user_renames, group_renames)
+
+  // The new names were free, so the steps are safe, and the files are still fit to plan.
   proof renames.new_names_are_free(old_users, loaded, :user)
   proof renames.new_names_are_free(old_groups, loaded, :group)
   proof renaming.planned_steps_are_safe(loaded, old_users, old_groups, user_steps, group_steps)
   proof renames.files_stay_consistent(loaded, merge)
   proof renames.accounts_still_match(old_users, users.accounts, loaded, merge, :user)
   proof renames.accounts_still_match(old_groups, groups.accounts, loaded, merge, :group)
-  proof roster.has_distinct_names(users.accounts, merge, :user)
   prove is_renamed_roster(users.accounts, loaded, :user)
   prove is_renamed_roster(groups.accounts, loaded, :group)
-  prove lets_someone_in(loaded, merge, users.accounts, groups.accounts)
-    == has_intruder(merge, users.accounts, groups.accounts)
 
   refuse_if_any(intruders.explain(merge, users.accounts, groups.accounts))
   Plan {

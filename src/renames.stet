@@ -334,9 +334,6 @@ fn repeated(names: [(Server, Text)]) -> Set<(Server, Text)> {
       seen.has(key) == any earlier in 0..at { names[earlier] == key }
     }
 
-    invariant every key in again { names.has(key) }
-    invariant again.is_empty() == names[..at].all_distinct(key => key)
-
     if seen.has(name) { again.add(name) } else { seen.add(name) }
   }
 

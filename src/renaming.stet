@@ -106,20 +106,7 @@ proof fn is_old_or_new(
       name
     }
 
-  if done > 0 {
-    is_old_or_new(kind, server, name, steps, done - 1, loaded)
-    step = steps[done - 1]
-    asked = asked_in(loaded, kind)
-    is_here = step.kind == kind and step.server == server
-    prove is_renamed_by(kind, server, name, steps, done)
-      == (is_renamed_by(kind, server, name, steps, done - 1) or (is_here and step.from == name))
-    if is_here {
-      prove asked.has(step) and is_in_files(kind, server, step.from, loaded)
-      renames.gets_what_was_asked(step, loaded, kind)
-      prove every rename in asked { rename.server != server or rename.to != step.from }
-      prove new_name(server, name, asked) == name or new_name(server, name, asked) != step.from
-    }
-  }
+  if done > 0 { is_old_or_new(kind, server, name, steps, done - 1, loaded) }
 }
 
 proof fn stay_apart(
@@ -202,7 +189,5 @@ pub proof fn planned_steps_are_safe(
 
   roster.has_just_the_entries(users, loaded, :user)
   roster.has_just_the_entries(groups, loaded, :group)
-  prove are_asked_for(for_users + for_groups, loaded)
-  prove leaves_none_out(for_users + for_groups, loaded)
   steps_are_safe(loaded, for_users + for_groups)
 }

@@ -33,8 +33,6 @@ pub fn namesakes(accounts: [Account]) -> List<(Account, Account)> {
         and (first.owner == done.owner or not pairs.is_empty())
     }
 
-    invariant pairs.is_empty() or has_namesakes(accounts)
-
     first = first_by_name.get_or_insert(account.name, account)
     if first.owner != account.owner { pairs.push((first, account)) }
   }

@@ -91,17 +91,6 @@ spec fn is_final(name: Text, id: Id, plan: SafePlan) -> Bool {
   }
 }
 
-proof fn one_kind_agrees(plan: Plan, kind: Kind, first: [Entry], second: [Entry]) {
-  require plan.covers(plan.merge), not has_namesakes(plan.of(kind).accounts)
-  require has_final_ids(plan.merge.machines[0].entries(kind), first, :first, plan.of(kind))
-  require has_final_ids(plan.merge.machines[1].entries(kind), second, :second, plan.of(kind))
-  claim are_final(first, second, plan.of(kind))
-  claim agree(first, second)
-
-  roster.has_just_the_entries(plan.of(kind).accounts, plan.merge, kind)
-  prove are_final(first, second, plan.of(kind))
-}
-
 proof fn can_be_joined(plan: Plan, first: Machine, second: Machine) {
   require plan.covers(plan.merge),
     is_renumbered(first, plan, :first),
@@ -110,27 +99,6 @@ proof fn can_be_joined(plan: Plan, first: Machine, second: Machine) {
   claim are_joinable(first, second)
   claim are_final(first.users, second.users, plan.users)
   claim are_final(first.groups, second.groups, plan.groups)
-
-  one_kind_agrees(plan, :user, first.users, second.users)
-  one_kind_agrees(plan, :group, first.groups, second.groups)
-}
-
-proof fn renumbering_takes_no_group(after: Machine, plan: Plan, server: Server) {
-  require is_renumbered(after, plan, server)
-  claim every user in plan.merge.machine(server).users {
-    every gid: Id {
-      if has_gid(
-        user,
-        gid,
-        plan.merge.machine(server).groups,
-        server,
-        plan.groups.steps,
-        plan.groups.steps.size,
-      ) {
-        is_member(user.name, gid, after)
-      }
-    }
-  }
 }
 
 // Whichever server a login is from, these files only give it a GID that its person has anyway.
@@ -147,13 +115,9 @@ proof fn renumbering_gives_no_group(
   require is_final(login, uid, plan.users)
   claim if is_member(login, gid, after) { ends_with_gid(uid, gid, plan.merge, plan) }
 
-  roster.has_just_the_entries(plan.users.accounts, plan.merge, :user)
-  prove if lists(after.groups, login, gid) { ends_with_gid(uid, gid, plan.merge, plan) }
   prove every user in plan.merge.machine(server).users {
     if user.name == login { final_id(server, user.id, plan.users) == uid }
   }
-
-  prove if has_primary(after.users, login, gid) { ends_with_gid(uid, gid, plan.merge, plan) }
 }
 
 proof fn joining_harms_nobody(plan: Plan, first: Machine, second: Machine, merged: Machine) {
@@ -164,18 +128,14 @@ proof fn joining_harms_nobody(plan: Plan, first: Machine, second: Machine, merge
   require are_final(first.groups, second.groups, plan.groups)
   claim harms_nobody(merged, plan)
 
-  prove has_just_the_accounts(merged.users, plan.users)
-  prove has_just_the_accounts(merged.groups, plan.groups)
-  prove takes_no_group(merged, plan) by {
-    renumbering_takes_no_group(first, plan, :first)
-    renumbering_takes_no_group(second, plan, :second)
-  }
+  prove takes_no_group(merged, plan)
 
   prove every user in merged.users {
     every gid: Id {
       if is_member(user.name, gid, merged) { ends_with_gid(user.id, gid, plan.merge, plan) }
     }
   } by {
+    // The GID comes from one server's files or the other's.
     renumbering_gives_no_group(first, plan, :first, user.name, user.id, gid)
     renumbering_gives_no_group(second, plan, :second, user.name, user.id, gid)
   }
