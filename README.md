@@ -2,10 +2,13 @@
 
 Plans a safe order for changing user and group IDs when two servers are merged. It chooses final
 numbers that move as few accounts as it can, and prints the commands for each server, borrowing a
-spare ID wherever the moves form a cycle. It only reads copies, and changes nothing itself.
+spare ID wherever the moves form a cycle. It also prints the merged server's passwd and group. It only
+reads copies, and changes nothing itself.
 
     stet build         # needs a C compiler and glibc, and writes tmp/main and tmp/main.foreign
     tmp/main sample    # prints sample/plan.txt
+    tmp/main --combined passwd sample
+    tmp/main --combined group sample
 
 Part of that plan:
 
@@ -15,8 +18,8 @@ Part of that plan:
            find ${DISKS:?} -xdev -uid 1000 -exec chown -h bob {} +
       2. Move user asmith from 1001 to 1000
 
-It exits with 0 for a plan, 1 if it lists problems and gives no plan, 2 if the command line is wrong
-or a file can't be read, and 3 if the plan couldn't be written.
+It exits with 0 for a plan or a combined file, 1 if it lists problems and gives neither, 2 if the
+command line is wrong or a file can't be read, and 3 if the output couldn't be written.
 
 ## The folder
 Put each server's `passwd` and `group` in a folder with its name, as in [sample/](sample), and write
@@ -28,6 +31,7 @@ Put each server's `passwd` and `group` in a folder with its name, as in [sample/
 | `same user atlas:alice borealis:asmith` | These accounts are one person. |
 | `common users root nobody bob` | Each of these names is the same person on both servers. |
 | `pin user borealis:postgres atlas:34` | These accounts, given by name or by ID, can't move. |
+| `rename user borealis:ann annb` | This account gets a new name, before anything moves. Other lines still go by the old one. |
 
 Write `group` or `groups` to say the same of groups. Only `pin` takes IDs. Accounts are different
 unless merge.txt says otherwise, even if they have the same name. IDs 0 and 65534 are always pinned.
@@ -36,19 +40,38 @@ Members are listed by name, so a list on one server could let in a user of the o
 are combined. If that person isn't in the group already, there's no plan until you've settled it.
 If a person's primary groups differ, the plan warns you, since a combined passwd can keep only one.
 
+A new name has to be free on its own server, in the member lists too for a user. It can't be one that a
+different person or group ends with on the other.
+
+## The combined files
+`--combined passwd` and `--combined group` print that file for the merged server, with the names and
+numbers that the plan ends at. Make them from the same folder as the plan, and not from new copies.
+
+The first server's accounts come first. A name that's on both servers gets the first server's line,
+and a group's line lists the members from both. If a dropped passwd line had another primary group,
+that group lists the user instead. Both refuse whatever the plan does, and any name that two different
+users or groups end with, until you rename one or make them the same.
+
 ## Limits
-- The plan doesn't combine the two servers' files. It leaves them with numbers that agree, and you join them.
+- Shadow files aren't combined.
+- A dropped passwd line's home and shell are lost.
+- Two people may be left with one home folder.
+- `usermod -l` misses a member whose name follows a space, as in `bob, ann`. You're told of each on
+  standard error, and have to take the space out on that server first. The combined files aren't affected.
+- A new name only has to suit the files. usermod and groupmod may refuse some, such as very long ones.
 - It doesn't know of IDs that are in neither server's files, such as LDAP's, so it may pick one as a
   new number or a spare. Check the plan's numbers against those yourself.
 
 ## What's proved, and what isn't
-**Proved,** for any files and whatever the C code returns. src/main.stet ties the rules about a plan
-to the one that's handed to the printing code.
+**Proved,** for any files and whatever the C code returns. src/main.stet ties these rules to the plan,
+or the combined accounts, that are handed to the printing code.
 
 | Rule | Where |
 |-|-|
 | No line vanishes. There's only a plan if each line of the four files is blank, a comment, or an account with the name, the ID, and the primary GID or the members that are written on it. There are no other accounts. | account_file, merge |
-| The plan covers all those accounts. It pins just those whose name or ID is in a pin, with 0 and 65534, and makes two of them one person just if merge.txt's lines lead from one's name to the other's. | merge_file, roster, owners |
+| The plan covers all those accounts, under the names that merge.txt gives them. It pins just those whose name or ID is in a pin, with 0 and 65534, and makes two of them one person just if merge.txt's lines lead from one's name to the other's. | merge_file, roster, owners, plan |
+| The round of renames passes exactly if none is for an account that's renamed twice, or to a name that's unusable, taken, given twice, listed, or a stranger's on the other server. Which names are usable is only tested. | renames, plan |
+| After any number of renames, no two users on a server share a name, nor do two groups, and each member list names the users that it did. They end at the names that the rest of the plan has, and the rules below are about the files with those names. | renaming |
 | Two different people on a server never share an ID, after any number of steps, and nor do two groups. No step pools two IDs, or parts accounts that shared one. | safety |
 | A pinned account never moves, even for a while. | safety |
 | Each person and group ends with one number on both servers, which nobody else has. | safety |
@@ -56,12 +79,14 @@ to the one that's handed to the printing code.
 | Once the files are combined, no name in either server's member lists gives anyone a GID that they wouldn't get by logging in to one of the servers. Well-formed lists are only refused if a name would let someone from the other server into a group that they aren't in. | intruders, plan, membership |
 | The search for people whose primary groups differ between the servers finds each of them once, and nobody else. Printing their warnings is only tested. | primary_groups |
 | A conflict is reported exactly if no plan could keep the three rules above on IDs, pins and final numbers. If there's none, the steps that are found keep them. | conflicts, numbering, ordering, plan |
+| The combined files have every account under its final name and number, no name twice, and no other account. If there's a plan, they're refused exactly if two different users or groups end with one name. | combined |
+| In the combined files, every login keeps each GID that its own server gives it at the end of the plan, and gets none that its person doesn't have on one of the servers. | combined |
 
 **Where the proofs stop:**
 - At a list of whole steps. They say nothing of the plan's text, or of stopping between one step's
-  commands. They take it that a group's primary members follow it, as they do with groupmod.
-- At member lists, once the files are combined. They take it that you keep every name and list as it is,
-  and don't cover the primary group that a combined passwd drops, or namesakes that you join by hand.
+  commands. They take it that a group's primary members follow it, as they do with groupmod, and that
+  a user's new name replaces the old in their server's lists, as it does with usermod but for the limit above.
+- At the combined files' accounts, and not their text. They don't cover files that you join by hand.
 - At runs that finish. They don't rule out a crash or an endless search, which would print no plan.
 - At the bytes that were read. That the five paths are the right ones is only tested.
 
@@ -73,14 +98,18 @@ compared with each account's line.
 - that every name that would let someone in is reported, once for each line and in order
 - that each person whose primary groups differ gets a warning, which accounts and groups it names, and
   the order of those warnings
+- that every rename that can't be made is reported, and the order of the renames' steps
+- the combined files' text: which file is printed, the order of lines and members, which line is kept,
+  and that other fields are kept byte for byte. Made-up servers' files are compared with a model's.
 - that no other plan changes fewer IDs, against a search of every choice on small servers
 - which new numbers and spares are picked, and that a very wide account doesn't swell the tables
 - the plan's text. The commands for made-up servers, with IDs at each edge, are followed one at a
   time on a model. The rules have to hold after each, and the summary, the tables and the headings
   have to say what the commands did.
 - the sample's commands, with the real usermod, groupmod, find, chown and chgrp, on copies and on
-  real files, and the same for names with each punctuation mark. Those scripts need root or fakeroot,
-  and are skipped without.
+  real files, and the same for names with each punctuation mark, and for a few renames. Those scripts
+  need root or fakeroot, and are skipped without.
 - the C code, which calls `fgetpwent_r` and `fgetgrent_r` in a sandbox
 
-100,000 users and as many groups on each server take about a second, and 200 MB.
+100,000 users and as many groups on each server take about a second and 250 MB, for the plan or either
+file. Renaming every one of them takes about half a second more, and 370 MB in all.

@@ -1,6 +1,7 @@
 // Makes up servers, runs the program on their files, and follows the printed commands one at a time
-// on a model. The rest of the plan's text has to say what those commands do. The model knows only
-// the files and that text, and shares no code with the planner.
+// on a model. The rest of the plan's text has to say what those commands do, and the combined files
+// have to fit the result. The model knows only the files and that text, and shares no code with the
+// planner.
 import random
 import server/scenarios { run_command, write_file }
 import ./main
