@@ -112,4 +112,4 @@ compared with each account's line.
 - the C code, which calls `fgetpwent_r` and `fgetgrent_r` in a sandbox
 
 100,000 users and as many groups on each server take about a second and 250 MB, for the plan or either
-file. Renaming every one of them takes about half a second more, and 370 MB in all.
+file. Renaming every one of them takes up to twice as long, and 370 MB.
