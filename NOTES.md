@@ -1,10 +1,10 @@
 # Notes
 
 ## Open questions
-- Should a rename be refused if a member list has a space before the old name, as in `lab:x:60:bob, ann`?
-  The real `usermod -l` misses that name, so she'd be out of lab on that server until the combined files
-  are in place. The ticket gives no such refusal or warning. So for now the plan is printed as it asks,
-  and a line on standard error says to take the space out first.
+- What should happen to a pinned account whose number is reserved? The ticket moves every account off
+  such a number, but rule 2 says that a pinned one stays. No plan can keep both rules 2 and 12, so for now
+  it's a conflict, and there's no plan. That includes 0 and 65534, so a range such as `60000-99999` has to
+  be split around 65534 if a server has an account there.
 
 ## What must always hold
 1. Two different people on a server never share an ID, wherever I stop.
@@ -19,6 +19,7 @@
 10. In the combined files every login keeps every group it had, and no person gains a group that they weren't
     in on either server.
 11. Wherever I stop, no two users on a server share a name, and nor do two groups.
+12. If I get a plan, no account ends on a reserved number, and none borrows one on the way.
 
 ## Other rules
 - One person with two IDs on one server is refused, and so is one group, since their files or members
@@ -26,7 +27,10 @@
 - A shared name is only one person, or one group, if merge.txt says so, even for root. The plan warns of
   other namesakes, and only renames what merge.txt tells it to.
 - 0 and 65534 are always pinned, for users and for groups.
-- The plan doesn't know of IDs that are in neither file, such as LDAP's. A pin of such an ID is refused.
+- A pin of an ID that isn't in its server's file is refused, even if it's reserved.
+- Each pinned account on a reserved number is one conflict, after those between that kind's pins.
+- Someone who's moved off a reserved number may end on the one that they have on the other server.
+- A `reserve` line needs at least one word. Its IDs may have leading zeros, and `7-7` is a range.
 - An ID is plain decimal digits, from 0 to 4294967294.
 - A passwd line has exactly seven fields and a group line four, though glibc accepts other counts.
 - A name is UTF-8 with no space, comma or control character, and appears once in its file. It can't be
@@ -39,7 +43,8 @@
 - A rename is refused if the account is renamed twice, even to one name, or if the files wouldn't accept
   the new name. So it is if, on that server, an account of that kind has the name (even itself, or one
   that's renamed too), another gets it, or, for a user, a member list has it. So it is if, on the other
-  server, a different person or group ends with it. Pinned accounts may be renamed.
+  server, a different person or group ends with it. Last, so it is if a user's old name follows a space,
+  or a tab or other blank, in a member list on their own server. Pinned accounts may be renamed.
 - Each such line of merge.txt is one problem, with the first of those reasons that applies. Users' come
   before groups'. If two lines clash, both are listed.
 - A user's new name replaces the old in their own server's member lists only. All that follows the
@@ -75,15 +80,17 @@
   Then they move in one step, and count as one when the fewest moves are chosen.
 - Rule 3 is about each server's own groups. Making two servers' groups the same joins their members
   once the servers are merged.
-- A new number is one that neither server uses. For an account below 1000 it's the highest free one
-  from 999 down to 100. Otherwise, or if those run out, it follows the highest in use from 1000 to
-  59999, skipping 60000 to 65535.
+- A new number is one that neither server uses, and that isn't reserved. For an account below 1000 it's
+  the highest free one from 999 down to 100. Otherwise, or if those run out, it follows the highest in
+  use from 1000 to 59999, skipping 60000 to 65535. A reserved number is in use just if an account has it now.
 - The spare is the next such number from 1000 up. There's one for users and one for groups, which
-  each cycle borrows in turn.
+  each cycle borrows in turn. A plan with no cycle needs none.
+- `no free UID` or `no free GID` means that those numbers have run out. Gaps from 1000 up to the highest
+  in use aren't filled even then, since they may be deleted accounts'.
 - In the tables, a cell that's wider than 60 columns runs over, and doesn't widen the other rows.
 - Problems come in rounds, and all of a round's are listed: merge.txt's syntax, bad lines, missing
-  primary groups, unknown accounts in merge.txt, conflicts, renames, and then names that would let
-  someone in. Either combined file has a last round, for each name that two different users or groups
-  end with, in the order of the plan's warnings. It ends with the same "no plan" line as the others.
+  primary groups, unknown accounts in merge.txt, conflicts, renames, names that would let someone in,
+  and then no free UID or GID. Either combined file has one more round, for each name that two different
+  users or groups end with, in the order of the plan's warnings. It ends with the same "no plan" line.
   Users' pins are only compared once no users conflict on one server, and likewise for groups.
 - A link in the folder that leads outside it isn't followed.
