@@ -41,7 +41,8 @@ are combined. If that person isn't in the group already, there's no plan until y
 If a person's primary groups differ, the plan warns you, since a combined passwd can keep only one.
 
 A new name has to be free on its own server, in the member lists too for a user. It can't be one that a
-different person or group ends with on the other.
+different person or group ends with on the other. A user can't be renamed while a list on their server
+has a space before their name, as in `bob, ann`, since `usermod -l` would miss it.
 
 ## The combined files
 `--combined passwd` and `--combined group` print that file for the merged server, with the names and
@@ -56,8 +57,6 @@ users or groups end with, until you rename one or make them the same.
 - Shadow files aren't combined.
 - A dropped passwd line's home and shell are lost.
 - Two people may be left with one home folder.
-- `usermod -l` misses a member whose name follows a space, as in `bob, ann`. You're told of each on
-  standard error, and have to take the space out on that server first. The combined files aren't affected.
 - A new name only has to suit the files. usermod and groupmod may refuse some, such as very long ones.
 - It doesn't know of IDs that are in neither server's files, such as LDAP's, so it may pick one as a
   new number or a spare. Check the plan's numbers against those yourself.

@@ -411,20 +411,45 @@ test "a new name can't let its user into a group on either server" with scenario
   ) == refused(["a/group:2: sudo lists eve, which would let b:eve in. {unlist_or_join}"])
 }
 
-test "I'm told of a space that would hide a renamed member from usermod" with scenarios {
+fn spaced(line: Int) -> Text {
+  "merge.txt:3: can't rename b:ann to annb: b/group:{line} has a space before that name, "
+    + "so usermod would miss it. Take the space out, on b and in this copy."
+}
+
+test "a user isn't renamed if a space would hide them from usermod" with scenarios {
+  members = each("bob, ann", "bob,\tann, ", " ann", "ann,  ann")
+  expect run_on(
+    "common group staff\nrename user b:ann annb",
+    Files { passwd: [user("ann", 1000, 50)], group: ["staff:x:50:"] },
+    Files {
+      passwd: [user("bob", 1001, 50), user("ann", 1002, 50)],
+      group: ["staff:x:50:", "lab:x:60:{members}"],
+    },
+    each("m", "--combined group m"),
+  ) == refused([spaced(2)])
+}
+
+test "only the first line with a space before the name is given" with scenarios {
+  expect run_on(
+    "common group staff\nrename user b:ann annb",
+    Files { passwd: [], group: ["staff:x:50:"] },
+    Files {
+      passwd: [user("ann", 1002, 50)],
+      group: ["staff:x:50:ann, annie", "# bob, ann", "lab:x:60: ann", "web:x:70: ann"],
+    },
+  ) == refused([spaced(3)])
+}
+
+test "a space doesn't matter on the other server, before another name, or to a group"
+    with scenarios {
   result = run_on(
     "rename user b:ann annb\nrename group b:bob crew",
     Files { passwd: [user("ann", 1000, 50)], group: ["staff:x:50: ann"] },
-    Files {
-      passwd: [user("ann", 1001, 60), user("bob", 1002, 60)],
-      group: ["bob:x:60:ann, bob", "lab:x:61:bob,\tann, "],
-    },
+    Files { passwd: [user("ann", 1001, 60), user("bob", 1002, 60)], group: ["bob:x:60:ann, bob"] },
   )
 
   expect result.exit_code == 0 and result.stdout.contains(" usermod -l annb ann\n")
-  expect result.stderr
-    == "b/group:2: usermod won't rename ann in this list. "
-      + "Before you start, take out the space before that name on b.\n"
+  expect result.stderr == ""
 }
 
 fn printed(lines: [Str]) -> CommandResult {

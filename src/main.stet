@@ -14,7 +14,6 @@ import ./merge
 import ./plan
 import ./renaming
 import ./report
-import ./warnings
 
 // Plans a safe order for changing user and group IDs when two servers are merged. FOLDER has
 // merge.txt, and a folder for each server with copies of its passwd and group files.
@@ -74,7 +73,6 @@ fn output_for(folder: Path, wanted: CombinedFile?) -> List<u8> {
     return account_file.write(file.kind, combined.files(made).entries(file.kind))
   }
 
-  for warning in warnings.missed_by_usermod(made) { io.print_error(warning) }
   report.render(made).into_bytes()
 }
 

@@ -1,7 +1,7 @@
 // Checks merge.txt's renames, and gives the accounts their new names.
 part proofs/renames
 
-import ./account_file { Entry, is_account_name }
+import ./account_file { Entry, is_account_name, spaced_members }
 import ./ids { Account, Kind, Server }
 import ./merge { Machine, Merge }
 import ./merge_file { Instruction, at_line }
@@ -41,6 +41,10 @@ pub spec fn lists_name(machine: Machine, name: Text) -> Bool {
   any group in machine.groups { group.members.has(name) }
 }
 
+spec fn lists_after_space(machine: Machine, name: Text) -> Bool {
+  any group in machine.groups { spaced_members(group).has(name) }
+}
+
 // A different person, or group, on the other server ends with the new name.
 spec fn makes_namesakes(rename: Rename, asked: [Rename], accounts: [Account]) -> Bool {
   any a in accounts {
@@ -65,6 +69,7 @@ pub spec fn are_allowed(asked: [Rename], accounts: [Account], merge: Merge, kind
         and not has_name(accounts, rename.server, rename.to)
         and not (kind is :user and lists_name(merge.machine(rename.server), rename.to))
         and not makes_namesakes(rename, asked, accounts)
+        and not (kind is :user and lists_after_space(merge.machine(rename.server), rename.from))
     }
 }
 
@@ -241,13 +246,21 @@ pub fn Renames.explain(self, merge: Merge, accounts: [Account]) -> List<Text> {
   @asked.filter_map(rename => problem(merge, rename, try names.objection_to(rename)))
 }
 
-type Objection = twice | bad_name | taken | given_twice | listed | namesake
+type Objection =
+  | twice
+  | bad_name
+  | taken
+  | given_twice
+  | listed
+  | namesake
+  | spaced(group_line: Int)
 
 // The names on each server that a rename could clash with.
 data NamesInUse {
   renamed_twice: Set<(Server, Text)>,
   given_twice: Set<(Server, Text)>,
   members: [Set<Text>; 2],
+  spaced_lines: [Map<Text, Int>; 2],
   owners: Map<(Server, Text), Size>,
   final_holders: Map<(Server, Text), Holder>,
 }
@@ -275,6 +288,10 @@ spec fn NamesInUse.describes(
         == (kind is :user and lists_name(merge.machine(rename.server), rename.to))
     })
     and (every rename in asked {
+      @spaced_lines[Int(rename.server)].has(rename.from)
+        == (kind is :user and lists_after_space(merge.machine(rename.server), rename.from))
+    })
+    and (every rename in asked {
       @owners.has((rename.server, rename.to)) == has_name(accounts, rename.server, rename.to)
     })
     and every rename in asked {
@@ -297,6 +314,11 @@ fn Renames.names_in_use(self, merge: Merge, accounts: [Account]) -> NamesInUse {
       [listed_names(merge.machines[0]), listed_names(merge.machines[1])]
     } else {
       [Set(), Set()]
+    },
+    spaced_lines: if @kind is :user {
+      [first_spaced_lines(merge.machines[0]), first_spaced_lines(merge.machines[1])]
+    } else {
+      [Map(), Map()]
     },
     owners: Map.of(accounts, account => ((account.server, account.name), account.owner)),
     final_holders: @final_holders(accounts),
@@ -348,6 +370,21 @@ fn listed_names(machine: Machine) -> Set<Text> {
   names
 }
 
+// glibc skips a space before a member's name, but usermod -l takes it for part of the name. So it
+// would leave the old name there, and the user would be out of that group on that server.
+fn first_spaced_lines(machine: Machine) -> Map<Text, Int> {
+  claim every name: Text { result.has(name) == lists_after_space(machine, name) }
+
+  var lines = Map<Text, Int>()
+  for group in machine.groups {
+    for name in spaced_members(group) {
+      if not lines.has(name) { lines[name] = group.line }
+    }
+  }
+
+  lines
+}
+
 // A name isn't free even if its account is renamed too, so the steps are safe in any order.
 fn NamesInUse.objection_to(self, rename: Rename) -> Objection? {
   old_name = (rename.server, rename.from)
@@ -357,8 +394,12 @@ fn NamesInUse.objection_to(self, rename: Rename) -> Objection? {
   if @owners.has(wanted) { return :taken }
   if @given_twice.has(wanted) { return :given_twice }
   if @members[Int(rename.server)].has(rename.to) { return :listed }
-  holder = try @final_holders.get((rename.server.other(), rename.to))
-  if holder == :owner(@owners[old_name]) { none } else { :namesake }
+  if @final_holders.get((rename.server.other(), rename.to)) is some(holder)
+      and holder != :owner(@owners[old_name]) {
+    return :namesake
+  }
+
+  :spaced(try @spaced_lines[Int(rename.server)].get(rename.from))
 }
 
 fn problem(merge: Merge, rename: Rename, objection: Objection) -> Text {
@@ -372,6 +413,9 @@ fn problem(merge: Merge, rename: Rename, objection: Objection) -> Text {
     :given_twice => "another {kind.name} on {here} is renamed {to} too"
     :listed => "a member list in {here}/group already has {to}, so they'd join that group"
     :namesake => "a different {kind.owner_noun} on {there} ends with that name"
+    :spaced(group_line) =>
+      "{here}/group:{group_line} has a space before that name, so usermod would miss it. "
+        + "Take the space out, on {here} and in this copy."
   }
 
   at_line(line, "can't rename {here}:{from} to {to}: {reason}")

@@ -84,6 +84,14 @@ test "a stranger counts, even if the same person is to have that name there too"
   ).last() == "merge.txt:5: can't rename b:bob to x: a different person on a ends with that name"
 }
 
+test "a space before the old name is the last of the reasons" {
+  var merge = merge_of("cy=1", "bob=2", "rename user b:bob cy")
+  merge.machines[1].groups[0].members = ["bob"]
+  merge.machines[1].groups[0].original = copy "bob:x:2: bob".bytes
+  expect problems_with(merge)
+    == ["merge.txt:2: can't rename b:bob to cy: a different person on a ends with that name"]
+}
+
 test "renames wait until there's no conflict, and member lists wait for them" {
   expect problems("rename user b:ann bob\ncommon user ann\npin users a:ann b:ann") is [conflict]
     and conflict.starts_with("conflicting pins: ")

@@ -1,5 +1,4 @@
 // Finds what a plan for numbers leaves for the administrator to settle.
-import ./account_file { spaced_members }
 import ./ids { Account, Kind, Server }
 import ./merge { Merge }
 import ./plan { Plan }
@@ -72,27 +71,4 @@ fn two_primary_groups(merge: Merge, mismatch: Mismatch) -> Text {
   b = merge.machine(:second).name
   "{a}:{first.name} and {b}:{second.name} have different primary groups, "
     + "{a}:{first.group_name} and {b}:{second.group_name}. A combined passwd can keep only one."
-}
-
-// glibc skips a space before a member's name, but usermod -l takes it for part of the name. So it
-// would leave the old name there, and the user would be out of that group on that server.
-pub fn missed_by_usermod(plan: Plan) -> List<Text> {
-  var warnings = List<Text>()
-  for server in Server.all {
-    renames = plan.renames.filter(rename => rename.kind is :user and rename.server == server)
-    if renames.is_empty() { continue }
-    old_names = Set.of(renames.map(rename => rename.from))
-    machine = plan.merge.machine(server)
-    for group in machine.groups {
-      for name in spaced_members(group) {
-        if not old_names.has(name) { continue }
-        warnings.push(
-          "{machine.name}/group:{group.line}: usermod won't rename {name} in this list. "
-            + "Before you start, take out the space before that name on {machine.name}."
-        )
-      }
-    }
-  }
-
-  warnings
 }
