@@ -5,6 +5,9 @@ pub const max_id = 4_294_967_294
 
 pub type Id = Int where 0 <= it <= max_id
 
+// It includes both ends.
+pub data IdRange { low: Id, high: Id }
+
 // Users and groups are numbered separately, and planned in the same way.
 pub table Kind | id_name: Str | file_name: Str | owner_noun: Str {
   user         | "UID"        | "passwd"       | "person"

@@ -1,9 +1,9 @@
 // Parses merge.txt, in which the administrator names the servers, says which accounts are the same,
-// pins those that can't move and gives some new names. README.md has the format.
-import ./ids { Kind, Refusal, Server, refuse_if_any }
+// pins those that can't move, gives some new names and reserves numbers. README.md has the format.
+import ./ids { Id, IdRange, Kind, Refusal, Server, refuse_if_any }
 
 pub data AccountName { server: Server, name: Text }
-pub type Verb = same | pin | rename(to: Text)
+pub type Verb = same | pin | rename(to: Text) | reserve(List<IdRange>)
 pub data Instruction { line: Int, verb: Verb, kind: Kind, accounts: List<AccountName> }
 pub data MergeFile { server_names: [Text; 2], instructions: List<Instruction> }
 
@@ -31,6 +31,16 @@ spec fn spells(word: [u8], account: AccountName, server_names: [Text; 2]) -> Boo
   word == server_names[Int(account.server)].bytes + [':'] + account.name.bytes
 }
 
+// The word is LOW-HIGH, or one ID that's both ends.
+spec fn spells_range(word: [u8], range: IdRange) -> Bool {
+  range.low <= range.high
+    and if word.find('-') is some(dash) {
+      word[..dash].parse_digits(10) == range.low and word[dash + 1..].parse_digits(10) == range.high
+    } else {
+      word.parse_digits(10) == range.low and range.high == range.low
+    }
+}
+
 // A line with these words asks for this instruction.
 spec fn asks_for(words: [List<u8>], instruction: Instruction, server_names: [Text; 2]) -> Bool {
   opaque
@@ -48,6 +58,11 @@ spec fn asks_for(words: [List<u8>], instruction: Instruction, server_names: [Tex
         and instruction.accounts is [account]
         and spells(words[2], account, server_names)
         and words[3] == to.bytes
+    } else if instruction.verb is :reserve(ranges) {
+      words[0] == "reserve"
+        and instruction.accounts.size == 0
+        and ranges.size == words.size - 2
+        and every at, range in ranges { spells_range(words[at + 2], range) }
     } else {
       (if instruction.verb is :same { words[0] == "same" } else { words[0] == "pin" })
         and instruction.accounts.size == words.size - 2
@@ -188,6 +203,11 @@ fn parse_line(line: Int, words: [Str], server_names: [Text; 2]) -> List<Instruct
     return [Instruction { line, verb: :rename(to), kind, accounts }]
   }
 
+  if keyword == "reserve" {
+    ranges = names.map(word => parse_range(word))
+    return [Instruction { line, verb: :reserve(ranges), kind, accounts: [] }]
+  }
+
   verb: Verb = match keyword {
     "same" => :same
     "pin" => :pin
@@ -203,7 +223,8 @@ fn parse_line(line: Int, words: [Str], server_names: [Text; 2]) -> List<Instruct
 }
 
 const expected_instruction =
-  "expected same, common, pin or rename, then user or group, and then the accounts"
+  "expected same, common, pin or rename, then user or group, and then the accounts, "
+    + "or a line such as: reserve users 5000-5999"
 
 const expected_rename = "\"rename\" needs one account, and then its new name"
 
@@ -234,3 +255,16 @@ fn parse_account(word: Str, server_names: [Text; 2]) -> AccountName {
     message: "expected {server_names[0]}:NAME or {server_names[1]}:NAME, but found \"{word}\"",
   }
 }
+
+fn parse_range(word: Str) -> IdRange {
+  claim if succeeds { spells_range(word, result) }
+
+  (first, last) = word.cut('-')
+  if parse_id(first) is some(low) and parse_id(last else first) is some(high) and low <= high {
+    return IdRange { low, high }
+  }
+
+  fail Mistake { message: "\"{word}\" isn't an ID or a range of IDs" }
+}
+
+fn parse_id(digits: Str) -> Id? { Id.of(try digits.parse_digits(10)) }

@@ -83,3 +83,45 @@ test "a rename has one account and one new name" {
   expect mistakes("servers a b\nrename user ann annb")
     == ["merge.txt:2: expected a:NAME or b:NAME, but found \"ann\""]
 }
+
+test "a reserve line has IDs and ranges" {
+  (noun, kind) =
+    each(("user", Kind.user), ("users", Kind.user), ("group", Kind.group), ("groups", Kind.group))
+  ranges: List<IdRange> = [
+    IdRange { low: 5000, high: 5999 },
+    IdRange { low: 7001, high: 7001 },
+    IdRange { low: 7, high: 7 },
+    IdRange { low: 0, high: 4_294_967_294 },
+  ]
+
+  expect parse("servers a b\nreserve {noun} 5000-5999 7001 007-7 0-4294967294  # LDAP").instructions
+    == [Instruction { line: 2, verb: :reserve(ranges), kind, accounts: [] }]
+
+  expect mistakes("servers a b\nreserve {noun}") == ["merge.txt:2: {expected_instruction}"]
+}
+
+test "each reserve line's first bad word is reported" {
+  word = each(
+    "9-5",
+    "5-",
+    "-5",
+    "-",
+    "1-2-3",
+    "1--2",
+    "+5",
+    "1-+5",
+    "1,2",
+    "1_000",
+    "0x10",
+    "a:5",
+    "5#",
+    "1–5",
+    "4294967295",
+    "1-4294967295",
+    "18446744073709551621",
+  )
+  expect mistakes("servers a b\nreserve groups 1 {word} x\nreserve users 7001 5999-5000") == [
+    "merge.txt:2: \"{word}\" isn't an ID or a range of IDs",
+    "merge.txt:3: \"5999-5000\" isn't an ID or a range of IDs",
+  ]
+}
