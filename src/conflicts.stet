@@ -1,4 +1,5 @@
-// Explains what makes a roster impossible to plan. If there's nothing, there's always a plan.
+// Explains what makes a roster impossible to plan. If there's nothing, there's a plan unless the
+// free numbers run out.
 import ./ids { Account, Id, Kind, Server, are_at_odds, is_free_of_conflicts }
 import ./merge { Merge }
 import ./roster { Roster }
@@ -10,7 +11,8 @@ pub proof fn conflicts_rule_out_every_plan(plan: SafePlan) {
 }
 
 pub fn explain(merge: Merge, roster: Roster) -> List<Text> {
-  claim result.is_empty() == is_free_of_conflicts(roster.accounts)
+  claim result.is_empty()
+    == (is_free_of_conflicts(roster.accounts) and not roster.reserved.has_a_pin(roster.accounts))
 
   kind = roster.kind
   parties = List.filled_by(roster.accounts.size, at => party_at(merge, roster, at))
@@ -23,10 +25,24 @@ pub fn explain(merge: Merge, roster: Roster) -> List<Text> {
 
   // Pins are only compared once it's clear who has which number.
   if not on_one_server.is_empty() { return on_one_server }
-  clashes_among(roster, account => account.is_pinned).map(clash => match clash {
+  between_pins = clashes_among(roster, account => account.is_pinned).map(clash => match clash {
     :two_owners(a, b) => pinned_together(kind, parties[a], parties[b])
     :two_numbers(a, b) => pinned_apart(kind, parties[a], parties[b])
   })
+
+  between_pins + reserved_pins(roster).map(at => pinned_on_reserved(kind, parties[at]))
+}
+
+// The positions of the accounts that can neither stay nor move.
+fn reserved_pins(roster: Roster) -> List<Size> {
+  claim result.is_empty() == not roster.reserved.has_a_pin(roster.accounts)
+
+  var found = List<Size>()
+  for at, account in roster.accounts {
+    if account.is_pinned and roster.reserved.range_with(account.id) is not none { found.push(at) }
+  }
+
+  found
 }
 
 // Two accounts, by their positions in the roster, that can't both keep their numbers.
@@ -105,6 +121,12 @@ fn pinned_apart(kind: Kind, a: Party, b: Party) -> Text {
   advice = if has_removable_pin(a, b) { "Remove a pin, or keep" } else { "Keep" }
   "conflicting pins: {describe_pin(kind, a)} and {describe_pin(kind, b)}, "
     + "but merge.txt makes them one {kind.owner_noun}, with one number. {advice} them separate."
+}
+
+fn pinned_on_reserved(kind: Kind, party: Party) -> Text {
+  advice = if party.pin_line is none { "Leave" } else { "Remove the pin, or leave" }
+  "conflicting pin: {describe_pin(kind, party)}, but that number is reserved. "
+    + "{advice} {party.id} out of merge.txt's reserve lines."
 }
 
 fn has_removable_pin(a: Party, b: Party) -> Bool {

@@ -34,6 +34,28 @@ test "root isn't moved for want of a line in merge.txt" {
       + "If they're the same, add \"same user a:root b:root\" to merge.txt."
 }
 
+test "a pinned account can't stay on a reserved number, or leave it" {
+  pin = "pin group b:{each("db", "5")}"
+  expect explained(:group, "web=6", "db=5", "{pin}\nreserve users 5\nreserve groups 1-4 6") == ""
+  expect explained(:group, "web=6", "db=5", "{pin}\nreserve groups {each("5", "1-5", "5-9")}")
+    == "conflicting pin: b:db stays at GID 5 (merge.txt:2), but that number is reserved. "
+      + "Remove the pin, or leave 5 out of merge.txt's reserve lines."
+}
+
+test "root's number and nobody's can only be reserved if no account has them" {
+  id = each(0, 65_534)
+  expect explained(:user, "ann=1000", "", "reserve users 0-99999") == ""
+  expect explained(:user, "x={id}", "", "reserve users 0-99999")
+    == "conflicting pin: a:x stays at UID {id} (always pinned), but that number is reserved. "
+      + "Leave {id} out of merge.txt's reserve lines."
+}
+
+test "each pin on a reserved number is listed, after the conflicts between pins" {
+  problems = explained(:user, "db=5", "web=5", "reserve user 5\npin users b:web a:db")
+  expect problems.lines().map(line => copy line.cut_text(" stays").0)
+    == ["conflicting pins: a:db", "conflicting pin: a:db", "conflicting pin: b:web"]
+}
+
 test "accounts that already share an ID have to be one person" {
   expect explained(:user, "", "ann=1 bob=1", "same user b:ann b:bob") == ""
   expect explained(:user, "", "ann=1 bob=1", "")

@@ -6,7 +6,7 @@ pub const max_id = 4_294_967_294
 pub type Id = Int where 0 <= it <= max_id
 
 // It includes both ends.
-pub data IdRange { low: Id, high: Id }
+pub data IdRange { low: Id, high: Id } where low <= high
 
 // Users and groups are numbered separately, and planned in the same way.
 pub table Kind | id_name: Str | file_name: Str | owner_noun: Str {

@@ -33,12 +33,11 @@ spec fn spells(word: [u8], account: AccountName, server_names: [Text; 2]) -> Boo
 
 // The word is LOW-HIGH, or one ID that's both ends.
 spec fn spells_range(word: [u8], range: IdRange) -> Bool {
-  range.low <= range.high
-    and if word.find('-') is some(dash) {
-      word[..dash].parse_digits(10) == range.low and word[dash + 1..].parse_digits(10) == range.high
-    } else {
-      word.parse_digits(10) == range.low and range.high == range.low
-    }
+  if word.find('-') is some(dash) {
+    word[..dash].parse_digits(10) == range.low and word[dash + 1..].parse_digits(10) == range.high
+  } else {
+    word.parse_digits(10) == range.low and range.high == range.low
+  }
 }
 
 // A line with these words asks for this instruction.

@@ -1,10 +1,11 @@
-// Applies merge.txt to the users, or the groups, of both servers: who owns each account, and which
-// ones are pinned.
+// Applies merge.txt to the users, or the groups, of both servers: who owns each account, which
+// ones are pinned, and which numbers are reserved.
 import ./account_file { Entry }
 import ./ids { Account, Id, Kind, Server }
 import ./merge { Merge }
 import ./merge_file { AccountName, Instruction, at_line }
 import ./owners { joins_no_strangers, keeps_together }
+import ./reserved { Reserved, is_reserved }
 
 // The kernel treats root's number and nobody's specially, whatever the account files say.
 const always_pinned: [Id; 2] = [0, 65_534]
@@ -13,6 +14,7 @@ pub data Roster {
   kind: Kind,
   accounts: List<Account>,
   pin_lines: Map<Size, Int>,  // the line of each pin that the administrator could remove
+  reserved: Reserved,
 }
 
 pub spec fn stands_for(account: Account, server: Server, entry: Entry) -> Bool {
@@ -141,6 +143,7 @@ pub proof fn only_the_named_are_joined(
 // Adds a reason for each account that merge.txt names and the server doesn't have.
 pub fn Roster.new(merge: Merge, kind: Kind, edit reasons: List<Text>) -> Roster {
   claim is_roster_of(result.accounts, merge, kind)
+  claim every id: Int { result.reserved.has(id) == is_reserved(merge, kind, id) }
   claim reasons.is_empty()
     == ((old reasons).is_empty() and has_all_named(result.accounts, merge, kind))
 
@@ -163,7 +166,7 @@ pub fn Roster.new(merge: Merge, kind: Kind, edit reasons: List<Text>) -> Roster 
 
   prove accounts.map(account => account.owner) == assigned
   pin_lines.retain((at, _) => not always_pinned.has(accounts[at].id))
-  Roster { kind, accounts, pin_lines }
+  Roster { kind, accounts, pin_lines, reserved: Reserved.asked_in(merge, kind) }
 }
 
 // What a word means doesn't depend on owners or pins.

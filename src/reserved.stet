@@ -1,0 +1,66 @@
+// The numbers that merge.txt keeps clear, of users or of groups. They stay as ranges, so a wide one
+// costs no more than a narrow one.
+import ./ids { Account, Id, IdRange, Kind }
+import ./merge { Merge }
+
+spec fn covers(ranges: [IdRange], id: Int) -> Bool {
+  any range in ranges { range.low <= id <= range.high }
+}
+
+pub spec fn is_reserved(merge: Merge, kind: Kind, id: Int) -> Bool {
+  any instruction in merge.instructions {
+    instruction.kind == kind and instruction.verb is :reserve(ranges) and covers(ranges, id)
+  }
+}
+
+// The ranges are in order, and don't overlap.
+spec fn are_apart(ranges: [IdRange]) -> Bool {
+  every later in 0..ranges.size {
+    every earlier in 0..later { ranges[earlier].high < ranges[later].low }
+  }
+}
+
+pub type Reserved { ranges: List<IdRange> }
+  claim are_apart(@ranges)
+
+pub spec fn Reserved.has(self, id: Int) -> Bool { covers(@ranges, id) }
+
+pub spec fn Reserved.has_a_pin(self, accounts: [Account]) -> Bool {
+  any account in accounts { account.is_pinned and @has(account.id) }
+}
+
+pub fn Reserved.asked_in(merge: Merge, kind: Kind) -> Reserved {
+  claim every id: Int { result.has(id) == is_reserved(merge, kind, id) }
+
+  var asked = List<IdRange>()
+  for instruction in merge.instructions {
+    if instruction.kind == kind and instruction.verb is :reserve(ranges) { asked.extend(ranges) }
+  }
+
+  Reserved.new(asked)
+}
+
+pub fn Reserved.new(asked: [IdRange]) -> Reserved {
+  claim every id: Int { result.has(id) == covers(asked, id) }
+
+  var ranges = List<IdRange>()
+  for range in asked.sorted_by(range => range.low) {
+    if edit ranges.last() is some(last) and range.low <= last.high {
+      last = IdRange { low: last.low, high: max(last.high, range.high) }
+    } else {
+      ranges.push(range)
+    }
+  }
+
+  Reserved { ranges }
+}
+
+pub fn Reserved.range_with(self, id: Id) -> IdRange? {
+  claim (result is not none) == @has(id)
+  claim if result is some(range) {
+    id <= range.high and every other in id..=range.high { @has(other) }
+  }
+
+  range = try @ranges.get(@ranges.partition_point(range => range.high < id))
+  if range.low <= id { range } else { none }
+}
