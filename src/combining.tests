@@ -3,9 +3,9 @@ import server/scenarios { CommandResult, run_command, write_file }
 import ./main
 
 // The lines of one server's files.
-data Files { passwd: List<Text>, group: List<Text> }
+pub data Files { passwd: List<Text>, group: List<Text> }
 
-fn run_on(instructions: Str, a: Files, b: Files, arguments: Str = "m") -> CommandResult {
+pub fn run_on(instructions: Str, a: Files, b: Files, arguments: Str = "m") -> CommandResult {
   var result = CommandResult {}
   scenarios.run(main.main, autostart: false, () => {
     write_file("m/merge.txt", "servers a b\n{instructions}\n")
@@ -20,14 +20,14 @@ fn run_on(instructions: Str, a: Files, b: Files, arguments: Str = "m") -> Comman
   result
 }
 
-fn user(name: Str, uid: Int, gid: Int) -> Text { "{name}:x:{uid}:{gid}::/home/{name}:/bin/sh" }
+pub fn user(name: Str, uid: Int, gid: Int) -> Text { "{name}:x:{uid}:{gid}::/home/{name}:/bin/sh" }
 
-fn refused(problems: [Text]) -> CommandResult {
+pub fn refused(problems: [Text]) -> CommandResult {
   total = "renumber: no plan, because of {problems.size.with_noun("problem")}"
   CommandResult { exit_code: 1, stderr: "{problems.join("\n")}\n{total}\n" }
 }
 
-fn planned(plan: Str) -> CommandResult { CommandResult { exit_code: 0, stdout: plan } }
+pub fn planned(plan: Str) -> CommandResult { CommandResult { exit_code: 0, stdout: plan } }
 
 const unlist_or_join = "Take the name off that list, or first make them a member of this group, "
   + "or of one that merge.txt makes the same."
@@ -295,7 +295,7 @@ fn run_with_renames(arguments: Str) -> CommandResult {
 }
 
 // Every plan that has steps has these lines.
-const usual_advice = """
+pub const usual_advice = """
   How to follow this plan
     - Set DISKS to the mount points of the server's own file systems: DISKS='/ /home /var'
     - Look for files that belong to no account: find $\{DISKS:?} -xdev -nouser -o -nogroup
@@ -452,7 +452,7 @@ test "a space doesn't matter on the other server, before another name, or to a g
   expect result.stderr == ""
 }
 
-fn printed(lines: [Str]) -> CommandResult {
+pub fn printed(lines: [Str]) -> CommandResult {
   CommandResult { exit_code: 0, stdout: lines.map(line => "{line}\n").join("") }
 }
 

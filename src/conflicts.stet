@@ -39,7 +39,7 @@ fn reserved_pins(roster: Roster) -> List<Size> {
 
   var found = List<Size>()
   for at, account in roster.accounts {
-    if account.is_pinned and roster.reserved.range_with(account.id) is not none { found.push(at) }
+    if account.is_pinned and not roster.reserved.allows(account.id) { found.push(at) }
   }
 
   found

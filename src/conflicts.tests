@@ -96,7 +96,9 @@ test "there's a conflict exactly if two accounts are at odds, and otherwise a pl
         }))
 
         expect explain(merge, roster).is_empty() != is_impossible
-        if not is_impossible { _ = plan.make(roster.accounts) }  // This panics on an unsafe plan.
+        if not is_impossible {
+          expect plan.make(roster.accounts, roster.reserved) is not none
+        }
       }
     }
   }

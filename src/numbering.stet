@@ -6,17 +6,21 @@
 // owners in their way can too. Otherwise one owner in that chain needs a new number, whatever we
 // do.
 import ./ids { Account, Id, is_free_of_conflicts }
+import ./reserved { Reserved }
 import ./unused { UnusedIds, hands_out, is_system }
 
-pub data Numbering { final_ids: List<Id>, spare: Id }
+// There's no spare if the free numbers ran out, which only matters to a cycle.
+pub data Numbering { final_ids: List<Id>, spare: Id? }
 
 data Owner { on_first: Id? = none, on_second: Id? = none, pinned: Id? = none }
 
 // Each owner has a number of their own, a pinned account keeps its one, and the spare is nobody's.
-pub spec fn is_workable(accounts: [Account], final_ids: [Id], spare: Id) -> Bool {
-  final_ids.all_distinct(id => id) and not final_ids.has(spare) and every a in accounts {
-    a.owner < final_ids.size and a.id != spare and (not a.is_pinned or final_ids[a.owner] == a.id)
-  }
+pub spec fn is_workable(accounts: [Account], final_ids: [Id], spare: Id?) -> Bool {
+  final_ids.all_distinct(id => id)
+    and (every id in final_ids { id != spare })
+    and every a in accounts {
+      a.owner < final_ids.size and a.id != spare and (not a.is_pinned or final_ids[a.owner] == a.id)
+    }
 }
 
 spec fn is_current(id: Id, owners: [Owner]) -> Bool {
@@ -42,10 +46,10 @@ spec fn may_shift(id: Id, index: Size, owners: [Owner]) -> Bool {
     and every owner in owners { owner.pinned != id }
 }
 
-// Owners have to be numbered from 0 with no gaps.
-pub fn choose(accounts: [Account]) -> Numbering {
+// Owners have to be numbered from 0 with no gaps. Returns none if there are too few new numbers.
+pub fn choose(accounts: [Account], reserved: Reserved) -> Numbering? {
   proved require is_free_of_conflicts(accounts)
-  claim is_workable(accounts, result.final_ids, result.spare)
+  claim if result is some(chosen) { is_workable(accounts, chosen.final_ids, chosen.spare) }
 
   owners = owners_of(accounts)
   var keepers = Map<Id, Size>()
@@ -75,7 +79,7 @@ pub fn choose(accounts: [Account]) -> Numbering {
     for (id, keeper) in shifts { keepers[id] = keeper }
   }
 
-  with_new_ids(owners, keepers, UnusedIds.new(accounts.map(account => account.id)))
+  with_new_ids(owners, keepers, UnusedIds.new(accounts.map(account => account.id), reserved))
 }
 
 spec fn describes(owners: [Owner], accounts: [Account]) -> Bool {
@@ -139,12 +143,18 @@ fn shifts_to_fit(newcomer: Size, owners: [Owner], keepers: Map<Id, Size>) -> Lis
   none
 }
 
-fn with_new_ids(owners: [Owner], keepers: Map<Id, Size>, take unused: UnusedIds) -> Numbering {
+fn with_new_ids(owners: [Owner], keepers: Map<Id, Size>, take unused: UnusedIds) -> Numbering? {
   proved require respects_pins(keepers, owners), every id, _ in keepers { not unused.has(id) }
-  claim result.final_ids.size == owners.size and result.final_ids.all_distinct(id => id)
-  claim (old unused).has(result.spare) and not result.final_ids.has(result.spare)
+  claim if result is some(chosen) {
+    chosen.final_ids.size == owners.size and chosen.final_ids.all_distinct(id => id)
+  }
+
+  claim if result is some(chosen) and chosen.spare is some(spare) {
+    (old unused).has(spare) and not chosen.final_ids.has(spare)
+  }
+
   claim every index, owner in owners {
-    if owner.pinned is some(id) { result.final_ids[index] == id }
+    if result is some(chosen) and owner.pinned is some(id) { chosen.final_ids[index] == id }
   }
 
   kept = Map.of_pairs(keepers.map((id, index) => (index, id)))
@@ -157,15 +167,15 @@ fn with_new_ids(owners: [Owner], keepers: Map<Id, Size>, take unused: UnusedIds)
         and if kept.has(earlier) { kept.get(earlier) == id } else { (old unused).has(id) }
     }
 
-    final_ids.push(kept.get(index) else new_id(owner, edit unused))
+    final_ids.push(kept.get(index) else try new_id(owner, edit unused))
   }
 
   Numbering { final_ids, spare: unused.take_regular() }
 }
 
 // A service stays in the system range, so that it isn't mistaken for a person.
-fn new_id(owner: Owner, edit unused: UnusedIds) -> Id {
-  claim hands_out(old unused, result, unused)
+fn new_id(owner: Owner, edit unused: UnusedIds) -> Id? {
+  claim if result is some(id) { hands_out(old unused, id, unused) }
 
   current = owner.on_first else owner.on_second else panic("every owner has an account")
   if is_system(current) { unused.take_system() } else { unused.take_regular() }

@@ -5,13 +5,17 @@ import ./ids { Account, Id, Server, Step, is_free_of_conflicts }
 import ./numbering { is_workable }
 import ./safety { can_be_taken, ends_at, id_after, is_pinned_number, is_taken }
 
-// The first server's steps, and then the second's.
-pub fn all_steps(accounts: [Account], final_ids: [Id], spare: Id) -> List<Step> {
+// The first server's steps, and then the second's. Returns none if a cycle has no spare.
+pub fn all_steps(accounts: [Account], final_ids: [Id], spare: Id?) -> List<Step>? {
   proved require is_free_of_conflicts(accounts), is_workable(accounts, final_ids, spare)
-  claim can_be_taken(accounts, result) and ends_at(accounts, result, final_ids)
+  claim if result is some(steps) {
+    can_be_taken(accounts, steps) and ends_at(accounts, steps, final_ids)
+  } else {
+    spare is none
+  }
 
-  first = steps_on(:first, accounts, final_ids, spare)
-  second = steps_on(:second, accounts, final_ids, spare)
+  first = try steps_on(:first, accounts, final_ids, spare)
+  second = try steps_on(:second, accounts, final_ids, spare)
   proof servers_are_independent(accounts, final_ids, first, second)
   first + second
 }
@@ -30,9 +34,13 @@ spec fn finishes(steps: [Step], server: Server, accounts: [Account], final_ids: 
 
 // `spare` has to be a number that nobody has, now or at the end. It's only borrowed for a cycle,
 // and is free again when that cycle is done, so one is enough.
-fn steps_on(server: Server, accounts: [Account], final_ids: [Id], spare: Id) -> List<Step> {
+fn steps_on(server: Server, accounts: [Account], final_ids: [Id], spare: Id?) -> List<Step>? {
   proved require is_free_of_conflicts(accounts), is_workable(accounts, final_ids, spare)
-  claim finishes(result, server, accounts, final_ids)
+  claim if result is some(found) {
+    finishes(found, server, accounts, final_ids)
+  } else {
+    spare is none
+  }
 
   var waiting = Map<Id, Id>()
   for at, account in accounts {
@@ -59,8 +67,9 @@ fn steps_on(server: Server, accounts: [Account], final_ids: [Id], spare: Id) -> 
     proof chain_is_done(server, accounts, final_ids, spare, steps, before, chain, waiting)
     spec expected = steps + in_order(chain, spare)
     if chain.last()?.to == start {
-      steps.push(Step { server, from: start, to: spare })
-      chain[0].from = spare
+      borrowed = try spare
+      steps.push(Step { server, from: start, to: borrowed })
+      chain[0].from = borrowed
     }
 
     steps.append(chain.reversed())

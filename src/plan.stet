@@ -1,14 +1,15 @@
 // Plans the users and the groups of both servers, or explains why that can't be done.
 import ./conflicts
-import ./ids { Account, Kind, is_free_of_conflicts, refuse_if_any }
+import ./ids { Account, Id, Kind, Refusal, Step, is_free_of_conflicts, refuse_if_any }
 import ./intruders { has_intruder }
 import ./merge { Merge }
 import ./numbering
 import ./ordering
 import ./renames { Rename, Renames, are_allowed, are_renamed, asked_in, has_new_names }
 import ./renaming
+import ./reserved { Reserved }
 import ./roster { Roster, has_all_named, is_roster_of, lists_everyone }
-import ./safety { SafePlan }
+import ./safety { SafePlan, can_be_taken, ends_at }
 
 pub data Plan {
   renames: List<Rename>,  // These come first, so all the rest has the new names.
@@ -130,27 +131,35 @@ pub fn for_merge(take merge: Merge) -> Plan {
   prove is_renamed_roster(groups.accounts, loaded, :group)
 
   refuse_if_any(intruders.explain(merge, users.accounts, groups.accounts))
-  Plan {
-    renames: user_steps + group_steps,
-    merge,
-    users: make(users.accounts),
-    groups: make(groups.accounts),
+  match (make(users.accounts, users.reserved), make(groups.accounts, groups.reserved)) {
+    (some(user_plan), some(group_plan)) => Plan {
+      renames: user_steps + group_steps,
+      merge,
+      users: user_plan,
+      groups: group_plan,
+    }
+    (none, some(_)) => fail Refusal { reasons: ["no free UID"] }
+    (some(_), none) => fail Refusal { reasons: ["no free GID"] }
+    (none, none) => fail Refusal { reasons: ["no free UID", "no free GID"] }
   }
 }
 
-pub fn make(accounts: [Account]) -> SafePlan {
+// Returns none if it needs a new number or a spare, and none is left.
+pub fn make(accounts: [Account], reserved: Reserved) -> SafePlan? {
   proved require is_free_of_conflicts(accounts)
-  claim result.accounts == accounts
+  claim if result is some(plan) { plan.accounts == accounts }
 
-  rehearsed(accounts) else panic("the plan failed its own safety check, so it isn't shown")
+  chosen = try numbering.choose(accounts, reserved)
+  steps = try ordering.all_steps(accounts, chosen.final_ids, chosen.spare)
+  rehearsed(accounts, steps, chosen.final_ids)
+    else panic("the plan failed its own safety check, so it isn't shown")
 }
 
 // Where there's no conflict, the steps that are found always pass the safety check.
-fn rehearsed(accounts: [Account]) -> SafePlan? {
-  proved require is_free_of_conflicts(accounts)
+fn rehearsed(accounts: [Account], steps: [Step], final_ids: [Id]) -> SafePlan? {
+  proved require is_free_of_conflicts(accounts), final_ids.all_distinct(id => id)
+  proved require can_be_taken(accounts, steps), ends_at(accounts, steps, final_ids)
   claim result is some(plan) and plan.accounts == accounts
 
-  chosen = numbering.choose(accounts)
-  steps = ordering.all_steps(accounts, chosen.final_ids, chosen.spare)
-  SafePlan.checked(accounts, steps, chosen.final_ids)
+  SafePlan.checked(accounts, steps, final_ids)
 }

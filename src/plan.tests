@@ -1,5 +1,5 @@
 import random
-import ./ids { Id, Step }
+import ./ids { IdRange }
 
 // Each row is one person's numbers on the two servers.
 fn people(rows: [(Id?, Id?)]) -> List<Account> {
@@ -17,23 +17,28 @@ fn people(rows: [(Id?, Id?)]) -> List<Account> {
   accounts
 }
 
+fn planned(accounts: [Account], reserved: [Id] = []) -> SafePlan {
+  ranges = reserved.map(id => IdRange { low: id, high: id })
+  make(accounts, Reserved.new(ranges)) else panic("there are numbers left")
+}
+
 test "the first server keeps its numbers, unless giving one up saves a move" {
-  expect make(people([(1000, 1001), (1001, 1000)])).final_ids == [1000, 1001]
-  expect make(people([(1000, 1001), (none, 1000)])).final_ids == [1001, 1000]
+  expect planned(people([(1000, 1001), (1001, 1000)])).final_ids == [1000, 1001]
+  expect planned(people([(1000, 1001), (none, 1000)])).final_ids == [1001, 1000]
 }
 
 test "of two strangers with one number, the second gets a new one in the same range" {
-  plan = make(people([(1000, none), (none, 1000), (105, none), (none, 105)]))
+  plan = planned(people([(1000, none), (none, 1000), (105, none), (none, 105)]))
   expect plan.final_ids == [1000, 1001, 105, 999]
 }
 
 test "a pin on the second server moves the first server's account" {
   var accounts = people([(1000, none), (none, 1000)])
   accounts[1].is_pinned = true
-  expect make(accounts).steps == [Step { server: :first, from: 1000, to: 1001 }]
+  expect planned(accounts).steps == [Step { server: :first, from: 1000, to: 1001 }]
 }
 
-test "no accounts need no steps" { expect make([]).steps.is_empty() }
+test "no accounts need no steps" { expect planned([]).steps.is_empty() }
 
 // Up to six people compete for five numbers, and some are pinned where no other pin objects.
 fn crowded_servers(seed: u64) -> List<Account> {
@@ -84,7 +89,7 @@ fn fewest_moves(undecided: [Account], staying: [Account]) -> Int? {
 test "there's always a plan, and no other moves fewer accounts" {
   for seed in 0..2000 {
     accounts = crowded_servers(u64(seed))
-    plan = make(accounts)
+    plan = planned(accounts)
     moves = accounts.count(account => account.id != plan.final_ids[account.owner])
     expect fewest_moves(accounts, []) == moves
   }

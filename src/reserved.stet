@@ -64,3 +64,9 @@ pub fn Reserved.range_with(self, id: Id) -> IdRange? {
   range = try @ranges.get(@ranges.partition_point(range => range.high < id))
   if range.low <= id { range } else { none }
 }
+
+pub fn Reserved.allows(self, id: Id) -> Bool {
+  claim result == not @has(id)
+
+  @range_with(id) is none
+}

@@ -1,21 +1,23 @@
-// Hands out numbers that neither server uses, from the ranges that useradd would choose.
-import ./ids { Id }
+// Hands out numbers that neither server uses and merge.txt doesn't reserve, from the ranges that
+// useradd would choose.
+import ./ids { Id, IdRange, max_id }
+import ./reserved { Reserved }
 
 const first_system_id = 100  // Distributions assign the numbers below this one.
 const first_regular_id = 1000
 
 // Debian and systemd keep these for themselves. They include nobody, and the 16-bit -1.
-const first_reserved_id = 60_000
-const last_reserved_id = 65_535
+const first_special_id = 60_000
+const last_special_id = 65_535
 
 pub fn is_system(id: Id) -> Bool { id < first_regular_id }
 
-pub type UnusedIds { used: Set<Int>, next_system: Int, next_regular: Int }
+pub type UnusedIds { used: Set<Int>, reserved: Reserved, next_system: Int, next_regular: Int }
   claim @next_system < first_regular_id <= @next_regular
 
 // The number may still be handed out.
 pub spec fn UnusedIds.has(self, id: Int) -> Bool {
-  not @used.has(id) and (id <= @next_system or id >= @next_regular)
+  not @used.has(id) and not @reserved.has(id) and (id <= @next_system or id >= @next_regular)
 }
 
 pub spec fn hands_out(before: UnusedIds, id: Id, after: UnusedIds) -> Bool {
@@ -24,54 +26,64 @@ pub spec fn hands_out(before: UnusedIds, id: Id, after: UnusedIds) -> Bool {
     and every other: Id { before.has(other) or not after.has(other) }
 }
 
-pub fn UnusedIds.new(used: [Id]) -> UnusedIds {
+pub fn UnusedIds.new(used: [Id], reserved: Reserved) -> UnusedIds {
   claim every id in used { not result.has(id) }
 
   // A gap below the highest regular number may be a deleted account, whose files are still around.
-  highest = used.filter(id => first_regular_id <= id < first_reserved_id).max()
+  highest = used.filter(id => first_regular_id <= id < first_special_id).max()
   UnusedIds {
     used: Set.of(used.map(id => Int(id))),
+    reserved,
     next_system: first_regular_id - 1,
     next_regular: if highest is some(id) { id + 1 } else { first_regular_id },
   }
 }
 
-pub fn UnusedIds.take_regular(edit self) -> Id {
-  claim hands_out(old self, result, self)
-  claim 1000 <= result < 60_000 or result > 65_535
+pub fn UnusedIds.take_regular(edit self) -> Id? {
+  claim if result is some(id) { hands_out(old self, id, self) }
+  claim if result is some(id) { 1000 <= id < 60_000 or id > 65_535 }
 
-  while @used.has(@next_regular) or first_reserved_id <= @next_regular <= last_reserved_id {
-    @next_regular += 1
+  loop {
+    id = try Id.of(@next_regular)
+    if @reserved.range_with(id) is some(range) {
+      @next_regular = range.high + 1
+    } else {
+      @next_regular += 1
+      if not (@used.has(id) or first_special_id <= id <= last_special_id) { return id }
+    }
   }
-
-  id = Id.of(@next_regular) else panic("two servers can't use up four billion IDs")
-  @next_regular += 1
-  id
 }
 
 // Gives a regular number if the system range is full.
-pub fn UnusedIds.take_system(edit self) -> Id {
-  claim hands_out(old self, result, self)
-  claim 100 <= result < 60_000 or result > 65_535
+pub fn UnusedIds.take_system(edit self) -> Id? {
+  claim if result is some(id) { hands_out(old self, id, self) }
+  claim if result is some(id) { 100 <= id < 60_000 or id > 65_535 }
 
   while @next_system >= first_system_id {
     id = Id(@next_system)
     @next_system -= 1
-    if not @used.has(id) { return id }
+    if not @used.has(id) and @reserved.allows(id) { return id }
   }
 
   @take_regular()
 }
 
-test "regular numbers go on from the highest, and skip the reserved range" {
-  var low = UnusedIds.new([0, 1000, 1005, 65_534, 4_000_000_000])
+test "regular numbers go on from the highest, and skip Debian's and systemd's" {
+  var low = UnusedIds.new([0, 1000, 1005, 65_534, 4_000_000_000], Reserved.new([]))
   expect low.take_regular() == 1006 and low.take_regular() == 1007
 
-  var high = UnusedIds.new([59_998, 65_536])
+  var high = UnusedIds.new([59_998, 65_536], Reserved.new([]))
   expect high.take_regular() == 59_999 and high.take_regular() == 65_537
 }
 
 test "system numbers count down, until there are none left" {
-  var unused = UnusedIds.new(List.filled_by(897, n => Id(102 + n)))
+  var unused = UnusedIds.new(List.filled_by(897, n => Id(102 + n)), Reserved.new([]))
   expect List.filled_by(4, _ => unused.take_system()) == [999, 101, 100, 1000]
+}
+
+test "reserved numbers are passed over, up to the last ID" {
+  reserved =
+    Reserved.new([IdRange { low: 101, high: 998 }, IdRange { low: 1001, high: max_id - 1 }])
+  var unused = UnusedIds.new([], reserved)
+  expect List.filled_by(6, _ => unused.take_system()) == [999, 100, 1000, max_id, none, none]
 }

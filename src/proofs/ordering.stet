@@ -108,7 +108,7 @@ proof fn chain_ends_free(
   server: Server,
   accounts: [Account],
   final_ids: [Id],
-  spare: Id,
+  spare: Id?,
   steps: [Step],
   before: Map<Id, Id>,
   chain: [Step],
@@ -122,7 +122,7 @@ proof fn chain_ends_free(
       and not is_pinned_number(server, step.from, accounts)
   }
 
-  claim not is_taken_now(server, spare, accounts, steps)
+  claim if spare is some(id) { not is_taken_now(server, id, accounts, steps) }
   claim chain[chain.size - 1].to == chain[0].from
     or not is_taken_now(server, chain[chain.size - 1].to, accounts, steps)
 
@@ -133,11 +133,16 @@ proof fn chain_ends_free(
   prove end == chain[0].from or not before.has(end)
 }
 
+spec fn is_cycle(chain: [Step]) -> Bool {
+  chain.size > 0 and chain[chain.size - 1].to == chain[0].from
+}
+
 // The steps that `steps_on` adds for a chain.
-spec fn in_order(chain: [Step], spare: Id) -> List<Step> {
-  if chain.size == 0 or chain[chain.size - 1].to != chain[0].from { return chain.reversed() }
-  [Step { ..chain[0], to: spare }]
-    + chain.with_item_at(0, Step { ..chain[0], from: spare }).reversed()
+spec fn in_order(chain: [Step], spare: Id?) -> List<Step> {
+  if not is_cycle(chain) { return chain.reversed() }
+  borrowed = spare else return []
+  [Step { ..chain[0], to: borrowed }]
+    + chain.with_item_at(0, Step { ..chain[0], from: borrowed }).reversed()
 }
 
 // Parking a cycle's first account on the spare leaves a chain that leads to a free number.
@@ -180,7 +185,7 @@ proof fn chain_is_done(
   server: Server,
   accounts: [Account],
   final_ids: [Id],
-  spare: Id,
+  spare: Id?,
   steps: [Step],
   before: Map<Id, Id>,
   chain: [Step],
@@ -189,13 +194,14 @@ proof fn chain_is_done(
   require is_free_of_conflicts(accounts), is_workable(accounts, final_ids, spare)
   require can_be_taken(accounts, steps), is_under_way(server, accounts, final_ids, steps, before)
   require is_chain(chain, server), was_removed(chain, before, after)
+  require spare is not none or not is_cycle(chain)
   claim can_be_taken(accounts, steps + in_order(chain, spare))
   claim is_under_way(server, accounts, final_ids, steps + in_order(chain, spare), after)
 
   if chain.size > 0 {
     chain_ends_free(server, accounts, final_ids, spare, steps, before, chain, after)
-    if chain[chain.size - 1].to == chain[0].from {
-      take_cycle(accounts, steps, server, chain, spare)
+    if is_cycle(chain) and spare is some(borrowed) {
+      take_cycle(accounts, steps, server, chain, borrowed)
     } else {
       take_backward(accounts, steps, server, chain)
     }
