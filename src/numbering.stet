@@ -4,7 +4,7 @@
 // owners only form chains and rings. Everyone starts with their pinned number, or the first
 // server's. Someone who's left without one can keep the second server's if the whole chain of
 // owners in their way can too. Otherwise one owner in that chain needs a new number, whatever we
-// do.
+// do. Nobody can keep a reserved number, so a chain ends there as if its owner had none.
 import ./ids { Account, Id, is_free_of_conflicts }
 import ./reserved { Reserved }
 import ./unused { UnusedIds, hands_out, is_system }
@@ -65,7 +65,7 @@ pub fn choose(accounts: [Account], reserved: Reserved) -> Numbering? {
   var displaced = List<Size>()
   for index, owner in owners {
     if owner.pinned is not none { continue }
-    if owner.on_first is some(id) and not keepers.has(id) {
+    if owner.on_first is some(id) and reserved.allows(id) and not keepers.has(id) {
       keepers[id] = index
     } else {
       displaced.push(index)
@@ -75,7 +75,7 @@ pub fn choose(accounts: [Account], reserved: Reserved) -> Numbering? {
   for index in displaced {
     invariant respects_pins(keepers, owners)
 
-    shifts = shifts_to_fit(index, owners, keepers) else continue
+    shifts = shifts_to_fit(index, owners, keepers, reserved) else continue
     for (id, keeper) in shifts { keepers[id] = keeper }
   }
 
@@ -122,8 +122,13 @@ fn owners_of(accounts: [Account]) -> List<Owner> {
 }
 
 // Returns who has to take which of the second server's numbers, for `newcomer` to keep theirs.
-// Returns none if the chain ends at someone who's pinned, or has no number there.
-fn shifts_to_fit(newcomer: Size, owners: [Owner], keepers: Map<Id, Size>) -> List<(Id, Size)>? {
+// Returns none if the chain ends at someone who's pinned, or has no number there to keep.
+fn shifts_to_fit(
+  newcomer: Size,
+  owners: [Owner],
+  keepers: Map<Id, Size>,
+  reserved: Reserved,
+) -> List<(Id, Size)>? {
   proved require respects_pins(keepers, owners)
   claim if result is some(found) {
     every shift in found { may_shift(shift.0, shift.1, owners) }
@@ -136,6 +141,7 @@ fn shifts_to_fit(newcomer: Size, owners: [Owner], keepers: Map<Id, Size>) -> Lis
     }
 
     id = try owners[index].on_second
+    if not reserved.allows(id) { return none }
     shifts.push((id, index))
     index = keepers.get(id) else return shifts
   }

@@ -38,6 +38,16 @@ test "a pin on the second server moves the first server's account" {
   expect planned(accounts).steps == [Step { server: :first, from: 1000, to: 1001 }]
 }
 
+test "someone on a reserved number keeps their other one, or gets a new one in the same range" {
+  expect planned(people([(1000, 1005)]), [1000]).final_ids == [1005]
+  expect planned(people([(1000, 1005)]), [1005]).final_ids == [1000]
+  expect planned(people([(1000, 1005), (105, 105)]), [105, 1000, 1005]).final_ids == [1006, 999]
+}
+
+test "nobody is shifted to a reserved number to save a move" {
+  expect planned(people([(1000, 1001), (none, 1000)]), [1001]).final_ids == [1000, 1002]
+}
+
 test "no accounts need no steps" { expect planned([]).steps.is_empty() }
 
 // Up to six people compete for five numbers, and some are pinned where no other pin objects.
@@ -92,5 +102,21 @@ test "there's always a plan, and no other moves fewer accounts" {
     plan = planned(accounts)
     moves = accounts.count(account => account.id != plan.final_ids[account.owner])
     expect fewest_moves(accounts, []) == moves
+  }
+}
+
+test "no other plan that clears the reserved numbers moves fewer accounts" {
+  for seed in 0..2000 {
+    accounts = crowded_servers(u64(seed))
+    reserved = List.filled_by(5, n => Id(998 + n)).filter(id => {
+      ((seed >> (id - 998)) & 1) == 1
+        and not accounts.any(account => account.is_pinned and account.id == id)
+    })
+
+    plan = planned(accounts, reserved)
+    expect not plan.final_ids.any(id => reserved.has(id))
+    others = accounts.filter(account => not reserved.has(account.id))
+    expect fewest_moves(others, [])
+      == others.count(account => account.id != plan.final_ids[account.owner])
   }
 }

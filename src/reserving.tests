@@ -117,3 +117,35 @@ test "a gap below the highest number isn't filled, even if nothing else is left"
     Files { passwd: [user("bob", 1000, 50)], group: ["staff:x:50:"] },
   ) == refused(["no free UID"])
 }
+
+test "accounts are moved off reserved numbers, and the combined passwd follows" with scenarios {
+  expect run_on(
+    "common user cy\ncommon group staff\nreserve users 5000-5999 7001\nreserve groups 900-999",
+    Files { passwd: [user("ann", 1000, 50), user("cy", 5000, 50)], group: ["staff:x:50:"] },
+    Files {
+      passwd: [user("cy", 5000, 50), user("web", 998, 998)],
+      group: ["staff:x:50:", "web:x:998:cy"],
+    },
+    "--combined passwd m",
+  ) == printed([user("ann", 1000, 50), user("cy", 6000, 50), user("web", 998, 899)])
+}
+
+test "a system group gets a regular number if its whole range is reserved" with scenarios {
+  expect run_on(
+    "common group staff\nreserve group 100-1004\nrename user b:bob rob",
+    Files { passwd: [user("ann", 1000, 50)], group: ["staff:x:50:", "lab:x:500:ann"] },
+    Files {
+      passwd: [user("bob", 1001, 50), user("eve", 1002, 50)],
+      group: ["staff:x:50:bob, eve"],
+    },
+    "--combined group m",
+  ) == printed(["staff:x:50:rob,eve", "lab:x:1005:ann"])
+}
+
+test "a pinned account isn't moved off a reserved number" with scenarios {
+  expect run_on_swap("pin user b:ann\nreserve users 1001-1999", each("m", "--combined passwd m"))
+    == refused([
+      "conflicting pin: b:ann stays at UID 1001 (merge.txt:4), but that number is reserved. "
+        + "Remove the pin, or leave 1001 out of merge.txt's reserve lines.",
+    ])
+}
