@@ -16,12 +16,19 @@ data Row {
   members: List<Text> = [],
 }
 
+data Reservation { is_group: Bool, low: Int, high: Int }
+
 data World {
   rows: List<Row> = [],
   file_ids: List<Int> = [],              // Each row owns one file, at the same position.
   primary_gids: Map<Size, Int> = Map(),  // for each user's row
   merge_text: Text = "servers a b\n",
   old_names: Map<Size, Text> = Map(),  // for each row that merge.txt renames
+  reservations: List<Reservation> = [],
+}
+
+fn World.is_reserved(self, is_group: Bool, id: Int) -> Bool {
+  @reservations.any(range => range.is_group == is_group and range.low <= id <= range.high)
 }
 
 fn Row.is_beside(self, other: Row) -> Bool {
@@ -116,9 +123,13 @@ fn world_of(edit rng: random.Rng, rows: [Row]) -> World {
 fn World.add_instructions(edit self, edit rng: random.Rng, at: Size) {
   row = copy @rows[at]
   if rng.below(12) == 0 {
-    @rows[at].is_pinned = true
     word = if rng.below(2) == 0 { "{row.id}" } else { "{row.name}" }
     @merge_text.add("pin {noun(row.is_group)} {row.server}:{word}\n")
+    for edit other in @rows {
+      if other.is_beside(row) and (word == other.name or word == "{other.id}") {
+        other.is_pinned = true
+      }
+    }
   }
 
   same = @rows[..at].last_where(other => other.is_group == row.is_group and other.who == row.who)
@@ -246,6 +257,7 @@ fn World.groups_of_person(self, who: Int) -> Set<Int> {
 fn expect_safe_to_stop(start: World, now: World) {
   for at, row in now.rows {
     if row.is_pinned { expect row.id == start.rows[at].id }
+    expect row.id == start.rows[at].id or not start.is_reserved(row.is_group, row.id)
     expect now.rows.count(other => other.is_beside(row) and other.name == row.name) == 1
     for stranger in now.rows.filter(other => other.is_beside(row) and other.who != row.who) {
       expect stranger.id != row.id and stranger.id != now.file_ids[at]
@@ -260,6 +272,7 @@ fn expect_safe_to_stop(start: World, now: World) {
 fn expect_finished(start: World, now: World) {
   for at, row in now.rows {
     expect now.file_ids[at] == row.id
+    expect not start.is_reserved(row.is_group, row.id)
     expect now.rows.all(
       other => other.is_group != row.is_group or (other.id == row.id) == (other.who == row.who)
     )
@@ -390,13 +403,15 @@ fn expect_new_numbers(start: World, end: World, moves: [Move], is_group: Bool) {
     if row.id < 1000 { system.add(end.rows[at].id) } else { regular.add(end.rows[at].id) }
   }
 
-  free_system = List.filled_by(900, n => 999 - n).filter(id => not used.has(id))
+  free_system = List
+    .filled_by(900, n => 999 - n)
+    .filter(id => not used.has(id) and not start.is_reserved(is_group, id))
   expect system == Set.of(free_system[..system.size])
 
   var free = List<Int>(), next = used.filter(id => 1000 <= id <= 59_999).max() else 999
   while free.size <= regular.size {
     next = if next == 59_999 { 65_536 } else { next + 1 }
-    if not used.has(next) { free.push(next) }
+    if not used.has(next) and not start.is_reserved(is_group, next) { free.push(next) }
   }
 
   expect regular == Set.of(free[..regular.size])
@@ -543,6 +558,46 @@ test "the rules hold however the two servers' names are tangled" with scenarios 
   })
 
   expect tally.settled_names >= 100
+}
+
+// Short ranges on and around the pool's numbers, which may overlap.
+fn World.reserve_some(edit self, edit rng: random.Rng, pool: [Int]) {
+  for _ in 0..=rng.below(5) {
+    is_group = rng.below(2) == 0
+    low = (pool[rng.below(pool.size)] + rng.below(7) - 3).clamp(0, 4_294_967_294)
+    high = min(low + rng.below(4), 4_294_967_294)
+    @reservations.push(Reservation { is_group, low, high })
+    @merge_text.add("reserve {noun(is_group)} {low}-{high}\n")
+  }
+}
+
+test "no command puts an account on a reserved number, and none is left on one" with scenarios {
+  pool = each(number_pools)
+  var tally = Tally {}, stuck = 0, cleared = 0
+  scenarios.run(main.main, autostart: false, () => {
+    for seed in 0..120 {
+      var world = made_up_world(u64(seed), pool), rng = random.new(u64(seed + 1000))
+      if world.has_conflicting_pins() { continue }
+      world.reserve_some(edit rng, pool)
+      for at in world.namesakes() { world.grant(Wish { at, to: "new{at}" }) }
+      in_the_way = world.rows.filter(row => world.is_reserved(row.is_group, row.id))
+      pinned = in_the_way.count(row => row.is_pinned)
+      if pinned > 0 {
+        world.write_files()
+        result = run_command("in")
+        expect result.exit_code == 1 and result.stdout == ""
+        expect result.stderr.count(", but that number is reserved. ") == pinned
+        stuck += 1
+        continue
+      }
+
+      end = tally.walk_through(world) else panic("there's no conflict")
+      expect end.check_combined_files()
+      if not in_the_way.is_empty() { cleared += 1 }
+    }
+  })
+
+  expect stuck >= 10 and cleared >= 10 and tally.plans_with_spares >= 10
 }
 
 // A new name for the row at this position.
