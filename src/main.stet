@@ -50,6 +50,15 @@ claim before report.render(made) {
   any merge.load returned loaded { renaming.is_safe(loaded, made.renames) }
 }
 
+// No account ends on a reserved number or borrows one, in the plan or behind a combined file.
+claim before report.render(made) {
+  any merge.load returned loaded { made.keeps_reserved_clear(loaded) }
+}
+
+claim before combined.files(made) {
+  any merge.load returned loaded { made.keeps_reserved_clear(loaded) }
+}
+
 // A file is only printed from a merged server in which nobody loses a group or gains one.
 claim before combined.files(made) {
   any merge.load returned loaded {

@@ -7,7 +7,7 @@
 // do. Nobody can keep a reserved number, so a chain ends there as if its owner had none.
 import ./ids { Account, Id, is_free_of_conflicts }
 import ./reserved { Reserved }
-import ./unused { UnusedIds, hands_out, is_system }
+import ./unused { UnusedIds, hands_out, is_free_regular, is_regular, is_system }
 
 // There's no spare if the free numbers ran out, which only matters to a cycle.
 pub data Numbering { final_ids: List<Id>, spare: Id? }
@@ -21,6 +21,18 @@ pub spec fn is_workable(accounts: [Account], final_ids: [Id], spare: Id?) -> Boo
     and every a in accounts {
       a.owner < final_ids.size and a.id != spare and (not a.is_pinned or final_ids[a.owner] == a.id)
     }
+}
+
+// There are too few free numbers to give each owner a new one and still have a spare.
+pub spec fn is_short_of_numbers(accounts: [Account], reserved: Reserved) -> Bool {
+  opaque
+
+  used = accounts.map(account => account.id)
+  any free: List<Id> {
+    (free.size == 0 or any a in accounts { free.size <= a.owner + 1 }) and every id: Id {
+      if is_free_regular(id, used, reserved) { free.has(id) }
+    }
+  }
 }
 
 spec fn is_current(id: Id, owners: [Owner]) -> Bool {
@@ -48,8 +60,13 @@ spec fn may_shift(id: Id, index: Size, owners: [Owner]) -> Bool {
 
 // Owners have to be numbered from 0 with no gaps. Returns none if there are too few new numbers.
 pub fn choose(accounts: [Account], reserved: Reserved) -> Numbering? {
-  proved require is_free_of_conflicts(accounts)
+  proved require is_free_of_conflicts(accounts), not reserved.has_a_pin(accounts)
   claim if result is some(chosen) { is_workable(accounts, chosen.final_ids, chosen.spare) }
+  claim if result is some(chosen) {
+    every id in chosen.final_ids { not reserved.has(id) }
+  }
+
+  claim if result?.spare is none { is_short_of_numbers(accounts, reserved) }
 
   owners = owners_of(accounts)
   var keepers = Map<Id, Size>()
@@ -74,6 +91,7 @@ pub fn choose(accounts: [Account], reserved: Reserved) -> Numbering? {
 
   for index in displaced {
     invariant respects_pins(keepers, owners)
+    invariant every id, _ in keepers { not reserved.has(id) }
 
     shifts = shifts_to_fit(index, owners, keepers, reserved) else continue
     for (id, keeper) in shifts { keepers[id] = keeper }
@@ -105,6 +123,7 @@ spec fn describes(owners: [Owner], accounts: [Account]) -> Bool {
 
 fn owners_of(accounts: [Account]) -> List<Owner> {
   claim describes(result, accounts)
+  claim result.size == 0 or any a in accounts { result.size == a.owner + 1 }
 
   var owners = List<Owner>()
   for account in accounts {
@@ -131,7 +150,9 @@ fn shifts_to_fit(
 ) -> List<(Id, Size)>? {
   proved require respects_pins(keepers, owners)
   claim if result is some(found) {
-    every shift in found { may_shift(shift.0, shift.1, owners) }
+    every shift in found {
+      may_shift(shift.0, shift.1, owners) and not reserved.has(shift.0)
+    }
   }
 
   var shifts = List<(Id, Size)>(), index = newcomer
@@ -163,11 +184,27 @@ fn with_new_ids(owners: [Owner], keepers: Map<Id, Size>, take unused: UnusedIds)
     if result is some(chosen) and owner.pinned is some(id) { chosen.final_ids[index] == id }
   }
 
+  claim if result is some(chosen) {
+    every id in chosen.final_ids { keepers.has(id) or (old unused).has(id) }
+  }
+
+  claim if result?.spare is none {
+    any given: List<Id> {
+      given.size <= owners.size and every id: Id {
+        if is_regular(id) and (old unused).has(id) { given.has(id) }
+      }
+    }
+  }
+
   kept = Map.of_pairs(keepers.map((id, index) => (index, id)))
   var final_ids = List<Id>()
   for index, owner in owners {
     invariant final_ids.size == index and final_ids.all_distinct(id => id)
     invariant every id: Id { (old unused).has(id) or not unused.has(id) }
+    invariant every id: Id {
+      if is_regular(id) and (old unused).has(id) { unused.has(id) or final_ids.has(id) }
+    }
+
     invariant every earlier, id in final_ids {
       not unused.has(id)
         and if kept.has(earlier) { kept.get(earlier) == id } else { (old unused).has(id) }
@@ -181,7 +218,11 @@ fn with_new_ids(owners: [Owner], keepers: Map<Id, Size>, take unused: UnusedIds)
 
 // A service stays in the system range, so that it isn't mistaken for a person.
 fn new_id(owner: Owner, edit unused: UnusedIds) -> Id? {
-  claim if result is some(id) { hands_out(old unused, id, unused) }
+  claim if result is some(id) {
+    hands_out(old unused, id, unused)
+  } else {
+    (old unused).has_run_out()
+  }
 
   current = owner.on_first else owner.on_second else panic("every owner has an account")
   if is_system(current) { unused.take_system() } else { unused.take_regular() }

@@ -14,10 +14,16 @@ pub fn all_steps(accounts: [Account], final_ids: [Id], spare: Id?) -> List<Step>
     spare is none
   }
 
+  claim if result is some(steps) { lead_to(steps, final_ids, spare) }
+
   first = try steps_on(:first, accounts, final_ids, spare)
   second = try steps_on(:second, accounts, final_ids, spare)
   proof servers_are_independent(accounts, final_ids, first, second)
   first + second
+}
+
+pub spec fn lead_to(steps: [Step], final_ids: [Id], spare: Id?) -> Bool {
+  every step in steps { final_ids.has(step.to) or step.to == spare }
 }
 
 spec fn are_on(steps: [Step], server: Server) -> Bool {
@@ -42,6 +48,8 @@ fn steps_on(server: Server, accounts: [Account], final_ids: [Id], spare: Id?) ->
     spare is none
   }
 
+  claim if result is some(found) { lead_to(found, final_ids, spare) }
+
   var waiting = Map<Id, Id>()
   for at, account in accounts {
     invariant are_moves(waiting, server, accounts, final_ids)
@@ -57,6 +65,7 @@ fn steps_on(server: Server, accounts: [Account], final_ids: [Id], spare: Id?) ->
   starts = waiting.keys().sorted()
   for at, start in starts {
     invariant are_on(steps, server) and can_be_taken(accounts, steps)
+    invariant lead_to(steps, final_ids, spare)
     invariant is_under_way(server, accounts, final_ids, steps, waiting)
     invariant every from, _ in waiting {
       any later in at..starts.size { starts[later] == from }
@@ -64,8 +73,8 @@ fn steps_on(server: Server, accounts: [Account], final_ids: [Id], spare: Id?) ->
 
     spec before = waiting
     var chain = take_chain(server, start, edit waiting)
-    proof chain_is_done(server, accounts, final_ids, spare, steps, before, chain, waiting)
-    spec expected = steps + in_order(chain, spare)
+    spec earlier = steps
+    spec taken = chain
     if chain.last()?.to == start {
       borrowed = try spare
       steps.push(Step { server, from: start, to: borrowed })
@@ -73,7 +82,8 @@ fn steps_on(server: Server, accounts: [Account], final_ids: [Id], spare: Id?) ->
     }
 
     steps.append(chain.reversed())
-    prove steps == expected
+    prove steps == earlier + in_order(taken, spare)
+    proof chain_is_done(server, accounts, final_ids, spare, earlier, before, taken, waiting)
   }
 
   steps

@@ -3,13 +3,13 @@ import ./conflicts
 import ./ids { Account, Id, Kind, Refusal, Step, is_free_of_conflicts, refuse_if_any }
 import ./intruders { has_intruder }
 import ./merge { Merge }
-import ./numbering
+import ./numbering { is_short_of_numbers }
 import ./ordering
 import ./renames { Rename, Renames, are_allowed, are_renamed, asked_in, has_new_names }
 import ./renaming
-import ./reserved { Reserved }
+import ./reserved { Reserved, is_reserved }
 import ./roster { Roster, has_all_named, is_roster_of, lists_everyone }
-import ./safety { SafePlan, can_be_taken, ends_at }
+import ./safety { SafePlan, can_be_taken, ends_at, id_after }
 
 pub data Plan {
   renames: List<Rename>,  // These come first, so all the rest has the new names.
@@ -56,10 +56,22 @@ pub spec fn Plan.covers(self, merge: Merge) -> Bool {
     and lists_everyone(@groups.accounts, merge, :group)
 }
 
+// No account ends on a reserved number, and no step leads to one.
+spec fn stays_clear(plan: SafePlan, loaded: Merge, kind: Kind) -> Bool {
+  (every account in plan.accounts {
+    not is_reserved(loaded, kind, id_after(account, plan.steps, plan.steps.size))
+  }) and every step in plan.steps { not is_reserved(loaded, kind, step.to) }
+}
+
+pub spec fn Plan.keeps_reserved_clear(self, loaded: Merge) -> Bool {
+  stays_clear(@users, loaded, :user) and stays_clear(@groups, loaded, :group)
+}
+
 spec fn is_cause_to_refuse(accounts: [Account], merge: Merge, kind: Kind) -> Bool {
   is_roster_of(accounts, merge, kind)
     and not (has_all_named(accounts, merge, kind)
       and is_free_of_conflicts(accounts)
+      and (every a in accounts { not (a.is_pinned and is_reserved(merge, kind, a.id)) })
       and are_allowed(asked_in(merge, kind), accounts, merge, kind))
 }
 
@@ -75,21 +87,34 @@ spec fn lets_someone_in(
     and has_intruder(renamed, users, groups)
 }
 
+spec fn runs_short(accounts: [Account], reserved: Reserved, loaded: Merge, kind: Kind) -> Bool {
+  is_renamed_roster(accounts, loaded, kind)
+    and (every id: Int { reserved.has(id) == is_reserved(loaded, kind, id) })
+    and is_short_of_numbers(accounts, reserved)
+}
+
 pub fn for_merge(take merge: Merge) -> Plan {
   proved require merge.is_consistent()
   claim if succeeds { result.is_for(old merge) and result.covers(result.merge) }
   claim if succeeds { renaming.is_safe(old merge, result.renames) }
+  claim if succeeds { result.keeps_reserved_clear(old merge) }
   claim if succeeds {
     not has_intruder(result.merge, result.users.accounts, result.groups.accounts)
   }
 
-  // It only refuses for a conflict, an account that doesn't exist, a rename that isn't allowed, or
-  // a name that lets someone in.
+  // It only refuses for a conflict, an account that doesn't exist, a rename that isn't allowed, a
+  // name that lets someone in, or a lack of free numbers.
   claim if fails {
     (any accounts: List<Account> {
       is_cause_to_refuse(accounts, old merge, :user)
         or is_cause_to_refuse(accounts, old merge, :group)
     })
+      or (any accounts: List<Account> {
+        any reserved: Reserved {
+          runs_short(accounts, reserved, old merge, :user)
+            or runs_short(accounts, reserved, old merge, :group)
+        }
+      })
       or any renamed: Merge {
         any users: List<Account> {
           any groups: List<Account> { lets_someone_in(old merge, renamed, users, groups) }
@@ -146,8 +171,14 @@ pub fn for_merge(take merge: Merge) -> Plan {
 
 // Returns none if it needs a new number or a spare, and none is left.
 pub fn make(accounts: [Account], reserved: Reserved) -> SafePlan? {
-  proved require is_free_of_conflicts(accounts)
-  claim if result is some(plan) { plan.accounts == accounts }
+  proved require is_free_of_conflicts(accounts), not reserved.has_a_pin(accounts)
+  claim if result is some(plan) {
+    plan.accounts == accounts
+      and (every id in plan.final_ids { not reserved.has(id) })
+      and every step in plan.steps { not reserved.has(step.to) }
+  } else {
+    is_short_of_numbers(accounts, reserved)
+  }
 
   chosen = try numbering.choose(accounts, reserved)
   steps = try ordering.all_steps(accounts, chosen.final_ids, chosen.spare)

@@ -243,6 +243,14 @@ pub fn Renames.explain(self, merge: Merge, accounts: [Account]) -> List<Text> {
     prove if names.given_twice.keys().first() is some(name) { names.given_twice.has(name) }
   }
 
+  prove if are_allowed(@asked, accounts, merge, @kind) {
+    every rename in @asked { not names.spaced_lines[Int(rename.server)].has(rename.from) }
+  }
+
+  prove if are_allowed(@asked, accounts, merge, @kind) {
+    names.renamed_twice.is_empty() and names.given_twice.is_empty()
+  }
+
   @asked.filter_map(rename => problem(merge, rename, try names.objection_to(rename)))
 }
 

@@ -2,15 +2,18 @@
 // costs no more than a narrow one.
 import ./ids { Account, Id, IdRange, Kind }
 import ./merge { Merge }
+import ./merge_file { Instruction }
 
 spec fn covers(ranges: [IdRange], id: Int) -> Bool {
   any range in ranges { range.low <= id <= range.high }
 }
 
+spec fn reserves(instruction: Instruction, kind: Kind, id: Int) -> Bool {
+  instruction.kind == kind and instruction.verb is :reserve(ranges) and covers(ranges, id)
+}
+
 pub spec fn is_reserved(merge: Merge, kind: Kind, id: Int) -> Bool {
-  any instruction in merge.instructions {
-    instruction.kind == kind and instruction.verb is :reserve(ranges) and covers(ranges, id)
-  }
+  any instruction in merge.instructions { reserves(instruction, kind, id) }
 }
 
 // The ranges are in order, and don't overlap.
@@ -33,7 +36,11 @@ pub fn Reserved.asked_in(merge: Merge, kind: Kind) -> Reserved {
   claim every id: Int { result.has(id) == is_reserved(merge, kind, id) }
 
   var asked = List<IdRange>()
-  for instruction in merge.instructions {
+  for at, instruction in merge.instructions {
+    invariant every id: Int {
+      covers(asked, id) == any done in 0..at { reserves(merge.instructions[done], kind, id) }
+    }
+
     if instruction.kind == kind and instruction.verb is :reserve(ranges) { asked.extend(ranges) }
   }
 
@@ -43,8 +50,17 @@ pub fn Reserved.asked_in(merge: Merge, kind: Kind) -> Reserved {
 pub fn Reserved.new(asked: [IdRange]) -> Reserved {
   claim every id: Int { result.has(id) == covers(asked, id) }
 
+  sorted = asked.sorted_by(range => range.low)
+  prove every id: Int { covers(sorted, id) == covers(asked, id) }
   var ranges = List<IdRange>()
-  for range in asked.sorted_by(range => range.low) {
+  for at, range in sorted {
+    invariant are_apart(ranges)
+    invariant every joined in ranges {
+      every later in at..sorted.size { joined.low <= sorted[later].low }
+    }
+
+    invariant every id: Int { covers(ranges, id) == covers(sorted[..at], id) }
+
     if edit ranges.last() is some(last) and range.low <= last.high {
       last = IdRange { low: last.low, high: max(last.high, range.high) }
     } else {

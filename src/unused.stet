@@ -12,6 +12,15 @@ const last_special_id = 65_535
 
 pub fn is_system(id: Id) -> Bool { id < first_regular_id }
 
+pub spec fn is_regular(id: Int) -> Bool { 1000 <= id < 60_000 or id > 65_535 }
+
+// It isn't reserved or in use, and isn't in a gap below the highest regular number that is.
+pub spec fn is_free_regular(id: Id, used: [Id], reserved: Reserved) -> Bool {
+  is_regular(id)
+    and not reserved.has(id)
+    and every other in used { other != id and not (id < other < 60_000) }
+}
+
 pub type UnusedIds { used: Set<Int>, reserved: Reserved, next_system: Int, next_regular: Int }
   claim @next_system < first_regular_id <= @next_regular
 
@@ -20,14 +29,25 @@ pub spec fn UnusedIds.has(self, id: Int) -> Bool {
   not @used.has(id) and not @reserved.has(id) and (id <= @next_system or id >= @next_regular)
 }
 
+pub spec fn UnusedIds.has_run_out(self) -> Bool {
+  every id: Id { not (is_regular(id) and @has(id)) }
+}
+
 pub spec fn hands_out(before: UnusedIds, id: Id, after: UnusedIds) -> Bool {
   before.has(id)
     and not after.has(id)
     and every other: Id { before.has(other) or not after.has(other) }
+    and every other: Id {
+      if is_regular(other) and before.has(other) { other == id or after.has(other) }
+    }
 }
 
 pub fn UnusedIds.new(used: [Id], reserved: Reserved) -> UnusedIds {
   claim every id in used { not result.has(id) }
+  claim every id: Id { not (reserved.has(id) and result.has(id)) }
+  claim every id: Id {
+    if is_regular(id) { result.has(id) == is_free_regular(id, used, reserved) }
+  }
 
   // A gap below the highest regular number may be a deleted account, whose files are still around.
   highest = used.filter(id => first_regular_id <= id < first_special_id).max()
@@ -40,8 +60,8 @@ pub fn UnusedIds.new(used: [Id], reserved: Reserved) -> UnusedIds {
 }
 
 pub fn UnusedIds.take_regular(edit self) -> Id? {
-  claim if result is some(id) { hands_out(old self, id, self) }
-  claim if result is some(id) { 1000 <= id < 60_000 or id > 65_535 }
+  claim if result is some(id) { hands_out(old self, id, self) } else { (old self).has_run_out() }
+  claim if result is some(id) { is_regular(id) }
 
   loop {
     id = try Id.of(@next_regular)
@@ -56,7 +76,7 @@ pub fn UnusedIds.take_regular(edit self) -> Id? {
 
 // Gives a regular number if the system range is full.
 pub fn UnusedIds.take_system(edit self) -> Id? {
-  claim if result is some(id) { hands_out(old self, id, self) }
+  claim if result is some(id) { hands_out(old self, id, self) } else { (old self).has_run_out() }
   claim if result is some(id) { 100 <= id < 60_000 or id > 65_535 }
 
   while @next_system >= first_system_id {
