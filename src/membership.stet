@@ -116,7 +116,7 @@ pub proof fn nobody_is_let_in(merge: Merge, plan: Plan) {
   require not has_intruder(merge, plan.users.accounts, plan.groups.accounts)
   claim combining_lets_nobody_in(merge, plan)
 
-  roster.has_just_the_entries(plan.users.accounts, merge, :user)
+  roster.has_just_the_entries(plan.users.accounts, merge, :user)  // as for the groups
   roster.has_just_the_entries(plan.groups.accounts, merge, :group)
   users = plan.users.accounts
   groups = plan.groups.accounts

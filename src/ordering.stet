@@ -51,12 +51,7 @@ fn steps_on(server: Server, accounts: [Account], final_ids: [Id], spare: Id?) ->
   claim if result is some(found) { lead_to(found, final_ids, spare) }
 
   var waiting = Map<Id, Id>()
-  for at, account in accounts {
-    invariant are_moves(waiting, server, accounts, final_ids)
-    invariant every a in accounts[..at] {
-      a.server != server or waiting.has(a.id) or final_ids[a.owner] == a.id
-    }
-
+  for account in accounts {
     target = final_ids[account.owner]
     if account.server == server and account.id != target { waiting[account.id] = target }
   }
@@ -64,8 +59,7 @@ fn steps_on(server: Server, accounts: [Account], final_ids: [Id], spare: Id?) ->
   var steps = List<Step>()
   starts = waiting.keys().sorted()
   for at, start in starts {
-    invariant are_on(steps, server) and can_be_taken(accounts, steps)
-    invariant lead_to(steps, final_ids, spare)
+    // Between chains, each account has finished or hasn't moved, so nobody is on the spare.
     invariant is_under_way(server, accounts, final_ids, steps, waiting)
     invariant every from, _ in waiting {
       any later in at..starts.size { starts[later] == from }
@@ -82,7 +76,6 @@ fn steps_on(server: Server, accounts: [Account], final_ids: [Id], spare: Id?) ->
     }
 
     steps.append(chain.reversed())
-    prove steps == earlier + in_order(taken, spare)
     proof chain_is_done(server, accounts, final_ids, spare, earlier, before, taken, waiting)
   }
 

@@ -147,10 +147,12 @@ pub fn for_merge(take merge: Merge) -> Plan {
 
   // The new names were free, so the steps are safe, and the files are still fit to plan.
   proof renames.new_names_are_free(old_users, loaded, :user)
-  proof renames.new_names_are_free(old_groups, loaded, :group)
+  proof renames.new_names_are_free(old_groups, loaded, :group)  // as for the users
   proof renaming.planned_steps_are_safe(loaded, old_users, old_groups, user_steps, group_steps)
   proof renames.files_stay_consistent(loaded, merge)
   proof renames.accounts_still_match(old_users, users.accounts, loaded, merge, :user)
+
+  // The groups match their files as the users do.
   proof renames.accounts_still_match(old_groups, groups.accounts, loaded, merge, :group)
   prove is_renamed_roster(users.accounts, loaded, :user)
   prove is_renamed_roster(groups.accounts, loaded, :group)

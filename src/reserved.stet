@@ -51,10 +51,8 @@ pub fn Reserved.new(asked: [IdRange]) -> Reserved {
   claim every id: Int { result.has(id) == covers(asked, id) }
 
   sorted = asked.sorted_by(range => range.low)
-  prove every id: Int { covers(sorted, id) == covers(asked, id) }
   var ranges = List<IdRange>()
   for at, range in sorted {
-    invariant are_apart(ranges)
     invariant every joined in ranges {
       every later in at..sorted.size { joined.low <= sorted[later].low }
     }

@@ -137,6 +137,6 @@ proof fn joining_harms_nobody(plan: Plan, first: Machine, second: Machine, merge
   } by {
     // The GID comes from one server's files or the other's.
     renumbering_gives_no_group(first, plan, :first, user.name, user.id, gid)
-    renumbering_gives_no_group(second, plan, :second, user.name, user.id, gid)
+    renumbering_gives_no_group(second, plan, :second, user.name, user.id, gid)  // likewise
   }
 }
