@@ -32,8 +32,9 @@ Put each server's `passwd` and `group` in a folder with its name, as in [sample/
 | `common users root nobody bob` | Each of these names is the same person on both servers. |
 | `pin user borealis:postgres atlas:34` | These accounts, given by name or by ID, can't move. |
 | `rename user borealis:ann annb` | This account gets a new name, before anything moves. Other lines still go by the old one. |
+| `reserve users 5000-5999 7001` | These numbers are kept clear on both servers. A range includes its ends. Lines add up, and may overlap. |
 
-Write `group` or `groups` to say the same of groups. Only `pin` takes IDs. Accounts are different
+Write `group` or `groups` to say the same of groups. Only `pin` finds accounts by ID. They're different
 unless merge.txt says otherwise, even if they have the same name. IDs 0 and 65534 are always pinned.
 
 Members are listed by name, so a list on one server could let in a user of the other once the files
@@ -43,6 +44,10 @@ If a person's primary groups differ, the plan warns you, since a combined passwd
 A new name has to be free on its own server, in the member lists too for a user. It can't be one that a
 different person or group ends with on the other. A user can't be renamed while a list on their server
 has a space before their name, as in `bob, ann`, since `usermod -l` would miss it.
+
+An account on a reserved number is moved off it, and new numbers and spares pass over those. If that
+account is pinned, as 0 and 65534 always are, there's no plan until you remove the pin or leave its number
+out. Nor is there if the plan needs a new number or a spare and none is left: `no free UID` or `no free GID`.
 
 ## The combined files
 `--combined passwd` and `--combined group` print that file for the merged server, with the names and
@@ -58,8 +63,8 @@ users or groups end with, until you rename one or make them the same.
 - A dropped passwd line's home and shell are lost.
 - Two people may be left with one home folder.
 - A new name only has to suit the files. usermod and groupmod may refuse some, such as very long ones.
-- It doesn't know of IDs that are in neither server's files, such as LDAP's, so it may pick one as a
-  new number or a spare. Check the plan's numbers against those yourself.
+- It doesn't ask LDAP, so reserve its numbers in merge.txt, or they may be kept or picked. Names aren't
+  checked against LDAP's.
 
 ## What's proved, and what isn't
 **Proved,** for any files and whatever the C code returns. src/main.stet ties these rules to the plan,
@@ -69,22 +74,24 @@ or the combined accounts, that are handed to the printing code.
 |-|-|
 | No line vanishes. There's only a plan if each line of the four files is blank, a comment, or an account with the name, the ID, and the primary GID or the members that are written on it. There are no other accounts. | account_file, merge |
 | The plan covers all those accounts, under the names that merge.txt gives them. It pins just those whose name or ID is in a pin, with 0 and 65534, and makes two of them one person just if merge.txt's lines lead from one's name to the other's. | merge_file, roster, owners, plan |
-| The round of renames passes exactly if none is for an account that's renamed twice, or to a name that's unusable, taken, given twice, listed, or a stranger's on the other server. Which names are usable is only tested. | renames, plan |
+| The round of renames passes exactly if none is for an account that's renamed twice or a user who's listed after a space, or to a name that's unusable, taken, given twice, listed, or a stranger's on the other server. Which names are usable, and which follow a space, is only tested. | renames, plan |
 | After any number of renames, no two users on a server share a name, nor do two groups, and each member list names the users that it did. They end at the names that the rest of the plan has, and the rules below are about the files with those names. | renaming |
 | Two different people on a server never share an ID, after any number of steps, and nor do two groups. No step pools two IDs, or parts accounts that shared one. | safety |
 | A pinned account never moves, even for a while. | safety |
+| No account ends on a number that a `reserve` line gives for its kind, and no step moves one there, even as a spare. | merge_file, reserved, unused, numbering, ordering, plan |
 | Each person and group ends with one number on both servers, which nobody else has. | safety |
 | After any number of steps, each user is in just the groups they started in, as a primary or a listed member. At the end, the GIDs that their own server gives them only match a group of the other server if merge.txt makes it the same as one of those. | membership |
 | Once the files are combined, no name in either server's member lists gives anyone a GID that they wouldn't get by logging in to one of the servers. Well-formed lists are only refused if a name would let someone from the other server into a group that they aren't in. | intruders, plan, membership |
 | The search for people whose primary groups differ between the servers finds each of them once, and nobody else. Printing their warnings is only tested. | primary_groups |
-| A conflict is reported exactly if no plan could keep the three rules above on IDs, pins and final numbers. If there's none, the steps that are found keep them. | conflicts, numbering, ordering, plan |
+| A conflict is reported exactly if no plan could keep the three rules above on shared IDs, pins and one final number each, or a pinned account has a reserved number. If there's none, the steps that are found keep them. | conflicts, numbering, ordering, plan |
+| The numbers only run out if too few are free, past the highest in use, to give each person or group a new one and have a spare. That the plan really needed one more is only tested. | unused, numbering, plan |
 | The combined files have every account under its final name and number, no name twice, and no other account. If there's a plan, they're refused exactly if two different users or groups end with one name. | combined |
 | In the combined files, every login keeps each GID that its own server gives it at the end of the plan, and gets none that its person doesn't have on one of the servers. | combined |
 
 **Where the proofs stop:**
 - At a list of whole steps. They say nothing of the plan's text, or of stopping between one step's
   commands. They take it that a group's primary members follow it, as they do with groupmod, and that
-  a user's new name replaces the old in their server's lists, as it does with usermod but for the limit above.
+  a user's new name replaces the old in their server's lists, as it does with usermod.
 - At the combined files' accounts, and not their text. They don't cover files that you join by hand.
 - At runs that finish. They don't rule out a crash or an endless search, which would print no plan.
 - At the bytes that were read. That the five paths are the right ones is only tested.
@@ -97,6 +104,7 @@ compared with each account's line.
 - that every name that would let someone in is reported, once for each line and in order
 - that each person whose primary groups differ gets a warning, which accounts and groups it names, and
   the order of those warnings
+- that every pin on a reserved number is reported, and the order of the rounds
 - that every rename that can't be made is reported, and the order of the renames' steps
 - the combined files' text: which file is printed, the order of lines and members, which line is kept,
   and that other fields are kept byte for byte. Made-up servers' files are compared with a model's.
@@ -111,4 +119,5 @@ compared with each account's line.
 - the C code, which calls `fgetpwent_r` and `fgetgrent_r` in a sandbox
 
 100,000 users and as many groups on each server take about a second and 250 MB, for the plan or either
-file. Renaming every one of them takes up to twice as long, and 370 MB.
+file. Renaming every one of them takes up to twice as long, and 370 MB. Moving them all off reserved
+numbers, with 400,000 ranges, takes 300 MB and little more time. A range's width makes no difference.
