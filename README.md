@@ -67,24 +67,28 @@ users or groups end with, until you rename one or make them the same.
   checked against LDAP's.
 
 ## What's proved, and what isn't
-**Proved,** for any files and whatever the C code returns. src/main.stet ties these rules to the plan,
-or the combined accounts, that are handed to the printing code.
+**Proved,** for any files and whatever the C code returns. src/main.stet ties the rules about a plan, or
+the combined files, to what's handed to the printing code.
+
+**The rules about groups leave out commented-out lines.** glibc still gives eve GID 1001 for a group line
+such as `#interns:x:1001:eve`, so a plan can put her in a group, or take her out of one, with no warning.
+Delete such lines on the servers first. See [REVIEWS.md](REVIEWS.md).
 
 | Rule | Where |
 |-|-|
 | No line vanishes. There's only a plan if each line of the four files is blank, a comment, or an account with the name, the ID, and the primary GID or the members that are written on it. There are no other accounts. | account_file, merge |
-| The plan covers all those accounts, under the names that merge.txt gives them. It pins just those whose name or ID is in a pin, with 0 and 65534, and makes two of them one person just if merge.txt's lines lead from one's name to the other's. | merge_file, roster, owners, plan |
-| The round of renames passes exactly if none is for an account that's renamed twice or a user who's listed after a space, or to a name that's unusable, taken, given twice, listed, or a stranger's on the other server. Which names are usable, and which follow a space, is only tested. | renames, plan |
+| The plan covers all those accounts, under the names that merge.txt gives them. It pins just those whose name or ID is in a pin, with 0 and 65534. Two accounts are one person just if `same` or `common` lines join them, directly or through others. | merge_file, roster, owners, plan |
+| The check of renames passes exactly if no account is renamed twice, no two on a server get one name, and each rename has a usable name and keeps the rules under "The folder". Which names are usable, and which follow a space, is only tested. | renames, plan |
 | After any number of renames, no two users on a server share a name, nor do two groups, and each member list names the users that it did. They end at the names that the rest of the plan has, and the rules below are about the files with those names. | renaming |
 | Two different people on a server never share an ID, after any number of steps, and nor do two groups. No step pools two IDs, or parts accounts that shared one. | safety |
 | A pinned account never moves, even for a while. | safety |
 | No account ends on a number that a `reserve` line gives for its kind, and no step moves one there, even as a spare. | merge_file, reserved, unused, numbering, ordering, plan |
 | Each person and group ends with one number on both servers, which nobody else has. | safety |
-| After any number of steps, each user is in just the groups they started in, as a primary or a listed member. At the end, the GIDs that their own server gives them only match a group of the other server if merge.txt makes it the same as one of those. | membership |
-| Once the files are combined, no name in either server's member lists gives anyone a GID that they wouldn't get by logging in to one of the servers. Well-formed lists are only refused if a name would let someone from the other server into a group that they aren't in. | intruders, plan, membership |
+| After any number of steps, each user is in just the groups they started in, as a primary or a listed member. They only end with the GID of a group on the other server if merge.txt makes it the same as one of theirs. | membership |
+| Once the files are combined, no name in either server's member lists gives anyone a GID that they wouldn't get by logging in to one of the servers. The check of member lists only objects if a name would let someone from the other server into a group that they aren't in. | intruders, plan, membership |
 | The search for people whose primary groups differ between the servers finds each of them once, and nobody else. Printing their warnings is only tested. | primary_groups |
-| A conflict is reported exactly if no plan could keep the three rules above on shared IDs, pins and one final number each, or a pinned account has a reserved number. If there's none, the steps that are found keep them. | conflicts, numbering, ordering, plan |
-| The numbers only run out if too few are free, past the highest in use, to give each person or group a new one and have a spare. That the plan really needed one more is only tested. | unused, numbering, plan |
+| The check for conflicts objects exactly if a pinned account has a reserved number, or no plan could keep the three rules above on shared IDs, pins and one final number each. | conflicts, numbering, ordering, plan |
+| The search for numbers only gives up if too few are free to have a spare and a new one for each person or group, by the planner's own count of those. Gaps below the highest number in use, and 60000 to 65535, don't count as free. | unused, numbering, plan |
 | The combined files have every account under its final name and number, no name twice, and no other account. If there's a plan, they're refused exactly if two different users or groups end with one name. | combined |
 | In the combined files, every login keeps each GID that its own server gives it at the end of the plan, and gets none that its person doesn't have on one of the servers. | combined |
 
@@ -93,6 +97,7 @@ or the combined accounts, that are handed to the printing code.
   commands. They take it that a group's primary members follow it, as they do with groupmod, and that
   a user's new name replaces the old in their server's lists, as it does with usermod.
 - At the combined files' accounts, and not their text. They don't cover files that you join by hand.
+- At each check's own reasons to refuse. They don't show that a folder which passes every check gets a plan.
 - At runs that finish. They don't rule out a crash or an endless search, which would print no plan.
 - At the bytes that were read. That the five paths are the right ones is only tested.
 
@@ -100,14 +105,16 @@ or the combined accounts, that are handed to the printing code.
 compared with each account's line.
 
 **Only tested:**
-- that good lines are accepted, that the planner finishes, and the wording of problems and warnings
+- that good lines are accepted, that a good folder gets a plan, and the wording of problems and warnings
+- that `no free UID` or `no free GID` only comes if the plan really needed one more
 - that every name that would let someone in is reported, once for each line and in order
 - that each person whose primary groups differ gets a warning, which accounts and groups it names, and
   the order of those warnings
 - that every pin on a reserved number is reported, and the order of the rounds
 - that every rename that can't be made is reported, and the order of the renames' steps
 - the combined files' text: which file is printed, the order of lines and members, which line is kept,
-  and that other fields are kept byte for byte. Made-up servers' files are compared with a model's.
+  which of a login's groups is its primary one, and that other fields are kept byte for byte. Made-up
+  servers' files are compared with a model's.
 - that no other plan changes fewer IDs, against a search of every choice on small servers
 - which new numbers and spares are picked, and that a very wide account doesn't swell the tables
 - the plan's text. The commands for made-up servers, with IDs at each edge, are followed one at a
