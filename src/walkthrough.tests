@@ -25,6 +25,7 @@ data World {
   merge_text: Text = "servers a b\n",
   old_names: Map<Size, Text> = Map(),  // for each row that merge.txt renames
   reservations: List<Reservation> = [],
+  is_in_use: Bool = true,  // Someone may be moving files.
 }
 
 fn World.is_reserved(self, is_group: Bool, id: Int) -> Bool {
@@ -207,7 +208,9 @@ fn World.renumber(edit self, at: Size, id: Int, may_share: Bool) {
   }
 }
 
+// find can miss any file whose folder is moved while it runs.
 fn World.hand_over_files(edit self, from: Int, to: Size) {
+  if @is_in_use { return }
   for at, edit id in @file_ids {
     if @rows[at].is_beside(@rows[to]) and id == from { id = @rows[to].id }
   }
@@ -446,9 +449,18 @@ fn World.primary_group_warnings(self) -> List<Text> {
   lines
 }
 
+// Whoever the advice leaves out goes on working.
+fn stops_everyone(plan: Str) -> Bool {
+  advice = section(plan, "How to follow this plan").join(" ").words().list().join(" ")
+  ["stop the processes of every user but root", "any job or other machine"].all(
+    words => advice.contains(words)
+  )
+}
+
 // Returns the servers as the plan leaves them.
 fn follow(start: World, plan: Str) -> World {
   var now = start.before_renames(), summary = List<Text>(), all_moves = List<Move>()
+  now.is_in_use = not stops_everyone(plan)
   for server in ["a", "b"] {
     lines = section(plan, "Steps on {server}").filter(line => line != "  There are none.")
     renames = now.take_renames(start, server, lines)
