@@ -59,6 +59,10 @@ that group lists the user instead. Both refuse whatever the plan does, and any n
 users or groups end with, until you rename one or make them the same.
 
 ## Limits
+- The commands are only safe while nothing else moves files. A folder that's moved during a `find` can
+  leave its files to someone else, and one that's replaced by a link can give away any file, even root's.
+  So until you're done, stop the processes of every user but root, even those who don't move, and any job
+  or other machine that moves files on those disks. The plan says so, but can't check it.
 - Shadow files aren't combined.
 - A dropped passwd line's home and shell are lost.
 - Two people may be left with one home folder.

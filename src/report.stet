@@ -13,8 +13,9 @@ const how_to_follow = """
     - Set DISKS to the mount points of the server's own file systems: DISKS='/ /home /var'
     - Look for files that belong to no account: find $\{DISKS:?} -xdev -nouser -o -nogroup
       Settle those first, or they'll go to whoever is moved to their number, even as a spare.
-    - Stop the processes of each user who moves, or who is in a group that moves, since a process
-      keeps its old numbers. Add no accounts until you're done.
+    - Until you're done, add no accounts, and stop the processes of every user but root, even those
+      who don't move, and any job or other machine that moves files on DISKS. A process keeps its
+      old numbers, and a folder that's moved or replaced during a find can give files away.
     - Take a server's steps in order, as root. Either server can go first.
     - You can stop anywhere, but go on from that very command, and never past one that failed.
       Finish the step before you make a new plan, which wouldn't know of the files left behind.
