@@ -54,6 +54,30 @@ pub spec fn names_among(parts: [List<u8>]) -> List<List<u8>> {
   parts.map(part => part.trim_start_chars(c_spaces)).filter(name => name.size > 0)
 }
 
+// It's digits, perhaps after blanks and a sign, as strtoul takes them.
+spec fn is_c_number(field: [u8]) -> Bool {
+  any start in 0..field.size {
+    (every at in start..field.size { field[at].is_digit() }) and every at in 0..start {
+      c_spaces.has(field[at]) or (at == start - 1 and field[at] is '+' | '-')
+    }
+  }
+}
+
+// A login gets the GID of any line of the group file that lists it, whatever the first field has.
+spec fn gives_a_group(kind: Kind, line: [u8]) -> Bool {
+  opaque
+
+  fields = line.parts(':')
+  kind is :group
+    and fields.size > 3
+    and is_c_number(fields[2])
+    and (fields.size > 4 or any byte in fields[3] { byte != ',' and not c_spaces.has(byte) })
+}
+
+spec fn has_no_effect(kind: Kind, line: [u8]) -> Bool {
+  is_blank_or_comment(line) and not gives_a_group(kind, line)
+}
+
 // The entry has the name, the ID, and the primary GID or the members that are written on the line.
 pub spec fn is_written_on(kind: Kind, entry: Entry, line: [u8]) -> Bool {
   fields = line.parts(':')
@@ -73,13 +97,14 @@ spec fn is_from(kind: Kind, entry: Entry, lines: [List<u8>]) -> Bool {
     and is_written_on(kind, entry, lines[entry.line - 1])
 }
 
-// There's one entry for each line that isn't blank or a comment, and no other. No name is repeated.
+// There's one entry for each line that isn't blank or a comment, and no other. No comment gives
+// anyone a group, and no name is repeated.
 pub spec fn is_whole_file(kind: Kind, entries: [Entry], contents: [u8]) -> Bool {
   opaque
 
   lines = contents.parts('\n')
   (every at, line in lines {
-    is_blank_or_comment(line) or any entry in entries { entry.line == at + 1 }
+    has_no_effect(kind, line) or any entry in entries { entry.line == at + 1 }
   })
     and (every entry in entries { is_from(kind, entry, lines) })
     and entries.all_distinct(entry => entry.name)
@@ -93,7 +118,7 @@ pub fn read(kind: Kind, contents: [u8]) -> AccountFile {
   // No line vanishes, whatever the C code returns.
   claim if succeeds {
     every at, line in contents.parts('\n') {
-      is_blank_or_comment(line)
+      has_no_effect(kind, line)
         or (any entry in result.entries {
           entry.line == at + 1 and is_written_on(kind, entry, line)
         })

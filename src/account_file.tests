@@ -121,6 +121,30 @@ test "glibc agrees about every line that's well formed, whichever byte is damage
   }
 }
 
+// Every text of up to three of these bytes.
+fn short_texts(bytes: [u8]) -> List<List<u8>> {
+  var texts: List<List<u8>> = [[]]
+  for _ in 0..3 {
+    texts = [List<u8>()] + texts.flat_map(text => bytes.map(byte => text + [byte]))
+  }
+
+  texts
+}
+
+// A login puts each line through the parser that fgetgrent_r has, but doesn't skip comments first.
+// So with a letter in front, fgetgrent_r shows what a login makes of one.
+test "a comment is refused just if it's a group's, and glibc's parser finds a member in it" {
+  start = each("#", "#:", "#ops:x:", " \t# old ops::", "#a:b:c:")
+  gids = short_texts(" \t\x0b\x0c+-0x:").map(gid => concat([start, gid, ":ann"]))
+  lists =
+    short_texts(concat([" \t\x0b\x0c,:#a\x01", [0xa0]])).map(list => concat([start, "7:", list]))
+  for line in gids + lists {
+    has_members = Glibc.read_group(concat(["x", line])).any(record => not record.members.is_empty())
+    expect read(:group, line).bad_lines.size == if has_members { 1 } else { 0 }
+    expect read(:user, line).bad_lines.is_empty()
+  }
+}
+
 test "a name is fit for an account just if a line with it is read as that account's" {
   kind = each(Kind.all)
   marks = List.filled_by(128, byte => "{Char(u8(byte))}") + ["é", "\u{feff}", "\u{2028}", "\{}"]
