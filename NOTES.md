@@ -20,6 +20,7 @@
     in on either server.
 11. Wherever I stop, no two users on a server share a name, and nor do two groups.
 12. If I get a plan, no account ends on a reserved number, and none borrows one on the way.
+13. If I get a plan, no commented-out line gives anyone a group.
 
 ## Other rules
 - One person with two IDs on one server is refused, and so is one group, since their files or members
@@ -62,6 +63,9 @@
   server's passwd.
 - A line of an account file is refused if it has a zero byte or a carriage return, even in a comment,
   or if it starts with a byte order mark or NIS's `+` or `-`.
+- A group file's comment is a bad line if its third field is digits, however many, perhaps after blanks
+  and a sign, and anything but blanks and commas follows its third colon. Blanks there are glibc's, so they
+  include vertical tabs and form feeds.
 - merge.txt may have Windows line endings and a byte order mark, but no other carriage return.
 - A primary group that isn't in the server's group file is refused, since any group could come to
   have its number.

@@ -37,6 +37,9 @@ Put each server's `passwd` and `group` in a folder with its name, as in [sample/
 Write `group` or `groups` to say the same of groups. Only `pin` finds accounts by ID. They're different
 unless merge.txt says otherwise, even if they have the same name. IDs 0 and 65534 are always pinned.
 
+A commented-out group that has members, such as `#interns:x:1001:eve`, is refused, since glibc still gives
+eve that GID. Delete the line on the server itself, and copy the file again. Other comments may stay.
+
 Members are listed by name, so a list on one server could let in a user of the other once the files
 are combined. If that person isn't in the group already, there's no plan until you've settled it.
 If a person's primary groups differ, the plan warns you, since a combined passwd can keep only one.
@@ -74,13 +77,10 @@ users or groups end with, until you rename one or make them the same.
 **Proved,** for any files and whatever the C code returns. src/main.stet ties the rules about a plan, or
 the combined files, to what's handed to the printing code.
 
-**The rules about groups leave out commented-out lines.** glibc still gives eve GID 1001 for a group line
-such as `#interns:x:1001:eve`, so a plan can put her in a group, or take her out of one, with no warning.
-Delete such lines on the servers first. See [REVIEWS.md](REVIEWS.md).
-
 | Rule | Where |
 |-|-|
 | No line vanishes. There's only a plan if each line of the four files is blank, a comment, or an account with the name, the ID, and the primary GID or the members that are written on it. There are no other accounts. | account_file, merge |
+| If there's a plan, no comment in a group file has both a GID and a member. That glibc gives a group for no other comment is only tested, against its parser. | account_file, merge |
 | The plan covers all those accounts, under the names that merge.txt gives them. It pins just those whose name or ID is in a pin, with 0 and 65534. Two accounts are one person just if `same` or `common` lines join them, directly or through others. | merge_file, roster, owners, plan |
 | The check of renames passes exactly if no account is renamed twice, no two on a server get one name, and each rename has a usable name and keeps the rules under "The folder". Which names are usable, and which follow a space, is only tested. | renames, plan |
 | After any number of renames, no two users on a server share a name, nor do two groups, and each member list names the users that it did. They end at the names that the rest of the plan has, and the rules below are about the files with those names. | renaming |

@@ -24,6 +24,7 @@ pub type Flaw =
   | repeated_name(Text, first_line: Int)
   | skipped_by_glibc
   | misread_by_glibc
+  | commented_out_group
 
 pub fn Flaw.explanation(self) -> Text {
   match self {
@@ -36,6 +37,8 @@ pub fn Flaw.explanation(self) -> Text {
     :repeated_name(name, first_line) => "{name} is already on line {first_line}"
     :skipped_by_glibc => "glibc skips this line"
     :misread_by_glibc => "glibc reads another name or number than this line shows"
+    :commented_out_group => "glibc still gives this commented-out group to its members. "
+      + "Delete the line on the server itself, and copy the file again."
   }
 }
 
@@ -141,7 +144,14 @@ pub fn read(kind: Kind, contents: [u8]) -> AccountFile {
     invariant entries.all_distinct(entry => entry.name)
 
     end = min(end + line.size + 1, contents.size)  // The last line may have no newline.
-    if is_ignored(line) { continue }
+    if is_ignored(line) {
+      if kind is :group and has_gid_and_members(line) {
+        bad_lines.push(BadLine { line: at + 1, flaw: :commented_out_group })
+      }
+
+      continue
+    }
+
     entry = read_entry(kind, at + 1, line, records_by_end.get(end)) catch flaw {
       bad_lines.push(BadLine { line: at + 1, flaw })
       continue
@@ -164,6 +174,23 @@ fn is_ignored(line: [u8]) -> Bool {
   if line.has(0) or line.has('\r') { return false }
   first = line.find_where(byte => not byte.is_space()) else return true
   line[first] == '#'
+}
+
+// fgetgrent_r skips a comment, but glibc doesn't when it looks for a login's groups.
+fn has_gid_and_members(line: [u8]) -> Bool {
+  claim result == gives_a_group(:group, line)
+
+  [_, _, gid, members] = line.split_n(':', 4) else return false
+  is_signed_number(gid) and members.any(byte => byte != ',' and not c_spaces.has(byte))
+}
+
+// Any size counts, since older versions of glibc wrap a number that's too large.
+fn is_signed_number(field: [u8]) -> Bool {
+  claim result == is_c_number(field)
+
+  var start = field.skip(0, c_spaces)
+  if field.get(start) is some('+' | '-') { start += 1 }
+  start < field.size and field[start..].all(byte => byte.is_digit())
 }
 
 fn read_entry(kind: Kind, line_number: Int, line: [u8], found: Record?) -> Entry {

@@ -121,6 +121,12 @@ test "glibc agrees about every line that's well formed, whichever byte is damage
   }
 }
 
+test "a commented-out group is reported however large its GID, and only once" {
+  gid = each("7", "-7", "4294967296", "99999999999999999999")
+  expect flaw_in(:group, "#ops:x:{gid}:ann") == :commented_out_group
+  expect flaw_in(:group, "#ops:x:{gid}:ann\r") == :stray_byte("a carriage return")
+}
+
 // Every text of up to three of these bytes.
 fn short_texts(bytes: [u8]) -> List<List<u8>> {
   var texts: List<List<u8>> = [[]]
