@@ -48,3 +48,32 @@ test "other comments are left alone, and they and blank lines may have tabs" wit
     "--combined passwd m",
   ) == printed([user("ann", 1000, 100), "rene:x:1001:100:René:/home/rene:/bin/sh"])
 }
+
+fn has_control(place: Str) -> Text {
+  "{place}: the line has a control character in it. "
+    + "Mend it on the server itself, and copy the file again."
+}
+
+test "a tab in a full name is refused, since groupmod would fail halfway" with scenarios {
+  expect run_on(
+    "common group users\ncommon group payroll\npin group a:payroll",
+    Files { passwd: [user("ann", 1000, 1000)], group: ["users:x:100:", "payroll:x:1000:"] },
+    Files {
+      passwd: ["bob:x:1001:1000:Bob\tSmith:/home/bob:/bin/sh"],
+      group: ["users:x:100:", "lab:x:1000:", "payroll:x:1001:"],
+    },
+    each(every_output),
+  ) == refused([has_control("b/passwd:1")])
+}
+
+test "a control character is refused in either file, even if nothing moves" with scenarios {
+  expect run_on(
+    "common group users",
+    Files { passwd: ["ann:x:1000:100:Ann\x7f:/home/ann:/bin/sh"], group: ["users:x:100:"] },
+    Files {
+      passwd: [user("bob", 1001, 100), user("eve", 1002, 100)],
+      group: ["users:x:100:", "lab:x:60:bob,\teve"],
+    },
+    each(every_output),
+  ) == refused([has_control("a/passwd:1"), has_control("b/group:2")])
+}
