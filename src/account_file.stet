@@ -94,14 +94,20 @@ pub spec fn is_written_on(kind: Kind, entry: Entry, line: [u8]) -> Bool {
     }
 }
 
+// groupmod can't write such a line back, and only finds that out halfway through its work.
+spec fn has_control_byte(line: [u8]) -> Bool {
+  any byte in line { 1 <= byte <= 31 or byte == 127 }
+}
+
 spec fn is_from(kind: Kind, entry: Entry, lines: [List<u8>]) -> Bool {
   1 <= entry.line <= lines.size
     and not is_blank_or_comment(lines[entry.line - 1])
+    and not has_control_byte(lines[entry.line - 1])
     and is_written_on(kind, entry, lines[entry.line - 1])
 }
 
 // There's one entry for each line that isn't blank or a comment, and no other. No comment gives
-// anyone a group, and no name is repeated.
+// anyone a group, no entry's line has a control character, and no name is repeated.
 pub spec fn is_whole_file(kind: Kind, entries: [Entry], contents: [u8]) -> Bool {
   opaque
 
