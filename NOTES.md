@@ -21,6 +21,7 @@
 11. Wherever I stop, no two users on a server share a name, and nor do two groups.
 12. If I get a plan, no account ends on a reserved number, and none borrows one on the way.
 13. If I get a plan, no commented-out line gives anyone a group.
+14. If I get a plan, no account's line has a byte from 1 to 31, or 127.
 
 ## Other rules
 - One person with two IDs on one server is refused, and so is one group, since their files or members
@@ -44,8 +45,8 @@
 - A rename is refused if the account is renamed twice, even to one name, or if the files wouldn't accept
   the new name. So it is if, on that server, an account of that kind has the name (even itself, or one
   that's renamed too), another gets it, or, for a user, a member list has it. So it is if, on the other
-  server, a different person or group ends with it. Last, so it is if a user's old name follows a space,
-  or a tab or other blank, in a member list on their own server. Pinned accounts may be renamed.
+  server, a different person or group ends with it. Last, so it is if a user's old name follows a space
+  in a member list on their own server. Pinned accounts may be renamed.
 - Each such line of merge.txt is one problem, with the first of those reasons that applies. Users' come
   before groups'. If two lines clash, both are listed.
 - A user's new name replaces the old in their own server's member lists only. All that follows the
@@ -63,6 +64,8 @@
   server's passwd.
 - A line of an account file is refused if it has a zero byte or a carriage return, even in a comment,
   or if it starts with a byte order mark or NIS's `+` or `-`.
+- A control character is only reported if nothing else is wrong with its line. That line's name still
+  counts, if a later line repeats it.
 - A group file's comment is a bad line if its third field is digits, however many, perhaps after blanks
   and a sign, and anything but blanks and commas follows its third colon. Blanks there are glibc's, so they
   include vertical tabs and form feeds.

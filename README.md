@@ -40,6 +40,10 @@ unless merge.txt says otherwise, even if they have the same name. IDs 0 and 6553
 A commented-out group that has members, such as `#interns:x:1001:eve`, is refused, since glibc still gives
 eve that GID. Delete the line on the server itself, and copy the file again. Other comments may stay.
 
+An account's line is refused if it has a tab or another control character, a byte from 1 to 31 or 127, since
+groupmod would fail halfway. Mend it on the server itself, and copy the file again. Comments and blank lines
+may have tabs. Both kinds of line stop the plan and the combined files, even if nothing has to move.
+
 Members are listed by name, so a list on one server could let in a user of the other once the files
 are combined. If that person isn't in the group already, there's no plan until you've settled it.
 If a person's primary groups differ, the plan warns you, since a combined passwd can keep only one.
@@ -81,6 +85,7 @@ the combined files, to what's handed to the printing code.
 |-|-|
 | No line vanishes. There's only a plan if each line of the four files is blank, a comment, or an account with the name, the ID, and the primary GID or the members that are written on it. There are no other accounts. | account_file, merge |
 | If there's a plan, no comment in a group file has both a GID and a member. That glibc gives a group for no other comment is only tested, against its parser. | account_file, merge |
+| If there's a plan, no account's line has a byte from 1 to 31, or 127. | account_file, merge |
 | The plan covers all those accounts, under the names that merge.txt gives them. It pins just those whose name or ID is in a pin, with 0 and 65534. Two accounts are one person just if `same` or `common` lines join them, directly or through others. | merge_file, roster, owners, plan |
 | The check of renames passes exactly if no account is renamed twice, no two on a server get one name, and each rename has a usable name and keeps the rules under "The folder". Which names are usable, and which follow a space, is only tested. | renames, plan |
 | After any number of renames, no two users on a server share a name, nor do two groups, and each member list names the users that it did. They end at the names that the rest of the plan has, and the rules below are about the files with those names. | renaming |
@@ -125,8 +130,8 @@ compared with each account's line.
   time on a model. The rules have to hold after each, and the summary, the tables and the headings
   have to say what the commands did.
 - the sample's commands, with the real usermod, groupmod, find, chown and chgrp, on copies and on
-  real files, and the same for names with each punctuation mark, and for a few renames. Those scripts
-  need root or fakeroot, and are skipped without.
+  real files, and the same for names with each punctuation mark, for each byte in the other fields, and
+  for a few renames. Those scripts need root or fakeroot, and are skipped without.
 - the C code, which calls `fgetpwent_r` and `fgetgrent_r` in a sandbox
 
 100,000 users and as many groups on each server take about a second and 250 MB, for the plan or either

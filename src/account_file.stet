@@ -25,6 +25,7 @@ pub type Flaw =
   | skipped_by_glibc
   | misread_by_glibc
   | commented_out_group
+  | control_character
 
 pub fn Flaw.explanation(self) -> Text {
   match self {
@@ -39,6 +40,8 @@ pub fn Flaw.explanation(self) -> Text {
     :misread_by_glibc => "glibc reads another name or number than this line shows"
     :commented_out_group => "glibc still gives this commented-out group to its members. "
       + "Delete the line on the server itself, and copy the file again."
+    :control_character => "the line has a control character in it. "
+      + "Mend it on the server itself, and copy the file again."
   }
 }
 
@@ -119,6 +122,8 @@ pub spec fn is_whole_file(kind: Kind, entries: [Entry], contents: [u8]) -> Bool 
     and entries.all_distinct(entry => entry.name)
 }
 
+const control_bytes = ascii_set_where(byte => byte < ' ' or byte == 127)
+
 pub fn read(kind: Kind, contents: [u8]) -> AccountFile {
   claim if succeeds and result.bad_lines.is_empty() {
     is_whole_file(kind, result.entries, contents)
@@ -165,8 +170,15 @@ pub fn read(kind: Kind, contents: [u8]) -> AccountFile {
 
     if first_lines.get(entry.name) is some(first_line) {
       bad_lines.push(BadLine { line: at + 1, flaw: :repeated_name(entry.name, first_line) })
+      continue
+    }
+
+    first_lines[entry.name] = entry.line
+
+    // This comes last, so that it hides no other flaw, even a later line with the same name.
+    if line.find_in(control_bytes) is not none {
+      bad_lines.push(BadLine { line: at + 1, flaw: :control_character })
     } else {
-      first_lines[entry.name] = entry.line
       entries.push(entry)
     }
   }

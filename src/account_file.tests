@@ -121,6 +121,37 @@ test "glibc agrees about every line that's well formed, whichever byte is damage
   }
 }
 
+test "a control character is reported in any field of free text, and no other byte is" {
+  (kind, before, after) = each(
+    (Kind.user, "ann:", ":7:7::/:"),
+    (Kind.user, "ann:x:7:7:", ":/:"),
+    (Kind.user, "ann:x:7:7::/", ":"),
+    (Kind.user, "ann:x:7:7::/:", ""),
+    (Kind.group, "ops:", ":7:"),
+  )
+  for byte in 1..=255 {
+    if "\n\r:".bytes.has(u8(byte)) { continue }
+    expected: Flaw? = if byte <= 31 or byte == 127 { :control_character } else { none }
+    expect flaw_in(kind, concat([before, [u8(byte)], after])) == expected
+  }
+}
+
+test "a space is the only blank that a member list may have" {
+  blank = each("\t", "\x0b", "\x0c")
+  members = each("{blank}", "{blank}ann", "ann, {blank}bob", "ann,{blank}")
+  expect flaw_in(:group, "ops:x:7:{members}") == :control_character
+}
+
+test "a control character hides no other flaw" {
+  expect flaw_in(:group, "ops:\t:7") == :field_count(3, 4)
+  expect flaw_in(:group, "+ops:\t:7:") == :network_accounts
+  expect flaw_in(:group, "ops:x:\t7:") == :bad_id(:group, "\t7")
+  expect flaw_in(:group, "ops:x:7:ann\t") == :bad_name("ann\t")
+  expect flaw_in(:group, "before:\t:7:") == :repeated_name("before", 1)
+  expect read(:group, "ops:\t:7:\nops:x:8:\n").bad_lines.map(bad => bad.flaw)
+    == [:control_character, :repeated_name("ops", 1)]
+}
+
 test "a commented-out group is reported however large its GID, and only once" {
   gid = each("7", "-7", "4294967296", "99999999999999999999")
   expect flaw_in(:group, "#ops:x:{gid}:ann") == :commented_out_group
@@ -169,7 +200,7 @@ test "what was read is written back, without comments, leading zeros or gaps in 
 }
 
 test "the other fields are written byte for byte, in any encoding" {
-  rest = concat([": Ren", [0xe9], ",,\t:/home/rene #1: \n"])
+  rest = concat([": Ren", [0xe9], ",, :/home/rene #1: \n"])
   var entries = read(:user, concat(["rene:", [0xff], "$6$:7:8", rest])).entries
   entries[0].name = "rené"
   entries[0].id = 70

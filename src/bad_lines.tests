@@ -77,3 +77,21 @@ test "a control character is refused in either file, even if nothing moves" with
     each(every_output),
   ) == refused([has_control("a/passwd:1"), has_control("b/group:2")])
 }
+
+test "a tab before a user who's to be renamed is a bad line, in one round with the rest"
+    with scenarios {
+  expect run_on(
+    "common group staff\nrename user b:ann annb",
+    Files { passwd: [user("ann", 1000, 50)], group: ["staff:x:50:", "#old:x:\t7:\tann", "ops"] },
+    Files {
+      passwd: [user("bob", 1001, 50), user("ann", 1002, 50)],
+      group: ["staff:x:50:", "lab:x:60:bob,\tann, "],
+    },
+    each(every_output),
+  )
+    == refused([
+      still_given("a/group:2"),
+      "a/group:3: expected 4 fields between colons, but found 1",
+      has_control("b/group:2"),
+    ])
+}

@@ -418,7 +418,7 @@ fn spaced(line: Int) -> Text {
 }
 
 test "a user isn't renamed if a space would hide them from usermod" with scenarios {
-  members = each("bob, ann", "bob,\tann, ", " ann", "ann,  ann")
+  members = each("bob, ann", "bob, ann, ", " ann", "ann,  ann")
   expect run_on(
     "common group staff\nrename user b:ann annb",
     Files { passwd: [user("ann", 1000, 50)], group: ["staff:x:50:"] },
