@@ -1,7 +1,7 @@
 // Runs the real main on folders whose files are only safe if the administrator is given the right
 // advice.
 import server/scenarios
-import ./combining { Files, planned, run_on, user, usual_advice }
+import ./combining { Files, planned, refused, run_on, user, usual_advice }
 
 test "a user who doesn't move has to be stopped too" with scenarios {
   expect run_on(
@@ -44,4 +44,19 @@ test "a user who doesn't move has to be stopped too" with scenarios {
              find $\{DISKS:?} -xdev -uid 1003 -exec chown -h bob \{} +
 
       """)
+}
+
+test "the advice on namesakes says that it changes the plan" with scenarios {
+  expect run_on(
+    "common group users",
+    Files { passwd: [user("ann", 1000, 100), user("bob", 1001, 100)], group: ["users:x:100:"] },
+    Files { passwd: [user("ann", 1000, 100), user("carl", 1001, 100)], group: ["users:x:100:"] },
+    "--combined passwd m",
+  )
+    == refused([
+      "a:ann and b:ann are different users with one name. If they're the same, add "
+        + "\"common user ann\" to merge.txt. If not, add \"rename user b:ann NEW\". "
+        + "Either line changes the plan, so make a new one and follow it first. "
+        + "If you've taken any steps, start from new copies.",
+    ])
 }

@@ -484,7 +484,9 @@ test "two groups with one name get no combined file, even a passwd" with scenari
   )
     == refused([
       "a:lab and b:lab are different groups with one name. If they're the same, add "
-        + "\"common group lab\" to merge.txt. If not, add \"rename group b:lab NEW\".",
+        + "\"common group lab\" to merge.txt. If not, add \"rename group b:lab NEW\". "
+        + "Either line changes the plan, so make a new one and follow it first. "
+        + "If you've taken any steps, start from new copies.",
     ])
 }
 
