@@ -762,6 +762,12 @@ fn World.check_combined_files(self) -> Bool {
     expect passwd == group and group.exit_code == 1 and group.stdout == ""
     expect group.stderr.lines().map(line => copy line.cut_text(". ").0)
       == problems + ["renumber: no plan, because of {problems.size.with_noun("problem")}"]
+
+    // The plan has been followed by now, and any change to the folder may lead to other numbers.
+    for problem in group.stderr.lines()[..problems.size] {
+      expect problem.contains("changes the plan") and problem.ends_with("start from new copies.")
+    }
+
     return false
   }
 
