@@ -63,7 +63,8 @@ numbers that the plan ends at. Make them from the same folder as the plan, and n
 The first server's accounts come first. A name that's on both servers gets the first server's line,
 and a group's line lists the members from both. If a dropped passwd line had another primary group,
 that group lists the user instead. Both refuse whatever the plan does, and any name that two different
-users or groups end with, until you rename one or make them the same.
+users or groups end with, until you add a `common` line or a `rename` line for it. Either line changes the
+plan, so make a new one and follow it first. If you've taken any steps, start from new copies.
 
 ## Limits
 - The commands are only safe while nothing else moves files. A folder that's moved during a `find` can

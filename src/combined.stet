@@ -83,7 +83,9 @@ fn shared_names(plan: Plan, kind: Kind) -> List<Text> {
     first = plan.merge.label(a)
     second = plan.merge.label(b)
     "{first} and {second} are different {kind.name}s with one name. If they're the same, add "
-      + "\"common {kind.name} {a.name}\" to merge.txt. If not, add \"rename {kind.name} {second} NEW\"."
+      + "\"common {kind.name} {a.name}\" to merge.txt. If not, add \"rename {kind.name} {second} NEW\". "
+      + "Either line changes the plan, so make a new one and follow it first. "
+      + "If you've taken any steps, start from new copies."
   })
 }
 
