@@ -93,6 +93,29 @@ spec fn runs_short(accounts: [Account], reserved: Reserved, loaded: Merge, kind:
     and is_short_of_numbers(accounts, reserved)
 }
 
+// The folder leaves this number free, by the rules in NOTES.md.
+spec fn is_free_in(loaded: Merge, kind: Kind, id: Id) -> Bool {
+  (1000 <= id < 60_000 or id > 65_535)
+    and not is_reserved(loaded, kind, id)
+    and every machine in loaded.machines {
+      every entry in machine.entries(kind) { entry.id != id and not (id < entry.id < 60_000) }
+    }
+}
+
+// A folder with more free numbers than accounts is never short, whichever roster stands for it.
+// Otherwise for_merge could refuse a good folder, and still meet its claim.
+pub proof fn room_rules_out_a_shortage(
+  loaded: Merge,
+  kind: Kind,
+  free: [Id],
+  accounts: [Account],
+  reserved: Reserved,
+) {
+  require free.all_distinct(id => id), every id in free { is_free_in(loaded, kind, id) }
+  require free.size > loaded.machines[0].entries(kind).size + loaded.machines[1].entries(kind).size
+  claim not runs_short(accounts, reserved, loaded, kind)
+}
+
 pub fn for_merge(take merge: Merge) -> Plan {
   proved require merge.is_consistent()
   claim if succeeds { result.is_for(old merge) and result.covers(result.merge) }

@@ -97,6 +97,15 @@ test "the last number can be given out, if no spare is needed" with scenarios {
   ) == printed([user("ann", 1000, 50), user("bob", 4_294_967_294, 50)])
 }
 
+test "four free numbers are enough for two people" with scenarios {
+  expect run_on(
+    "common group users\nreserve users 1001-4294967290",
+    Files { passwd: [user("ann", 1000, 100)], group: ["users:x:100:"] },
+    Files { passwd: [user("bob", 1000, 100)], group: ["users:x:100:"] },
+    "--combined passwd m",
+  ) == printed([user("ann", 1000, 100), user("bob", 4_294_967_291, 100)])
+}
+
 test "running out is one round, after member lists and before a combined file's namesakes"
     with scenarios {
   (users, groups) = ("reserve users 1001-4294967294", "reserve groups 100-4294967294")
