@@ -98,7 +98,8 @@ the combined files, to what's handed to the printing code.
 | Once the files are combined, no name in either server's member lists gives anyone a GID that they wouldn't get by logging in to one of the servers. The check of member lists only objects if a name would let someone from the other server into a group that they aren't in. | intruders, plan, membership |
 | The search for people whose primary groups differ between the servers finds each of them once, and nobody else. Printing their warnings is only tested. | primary_groups |
 | The check for conflicts objects exactly if a pinned account has a reserved number, or no plan could keep the three rules above on shared IDs, pins and one final number each. | conflicts, numbering, ordering, plan |
-| The search for numbers only gives up if too few are free to have a spare and a new one for each person or group, by the planner's own count of those. Gaps below the highest number in use, and 60000 to 65535, don't count as free. | unused, numbering, plan |
+| Once the five files have been read with no bad line or missing primary group, planning only refuses if merge.txt names an account that doesn't exist, there's a conflict, a rename isn't allowed, a listed name would let someone in, or the folder is short of numbers. | plan |
+| A folder only counts as short if it has no more free UIDs than people, or no more free GIDs than groups. Accounts that merge.txt makes the same count once. A free number is from 1000 up, outside 60000 to 65535, not reserved, on neither server, and above all that are in use below 60000. | owners, roster, unused, numbering, plan |
 | The combined files have every account under its final name and number, no name twice, and no other account. If there's a plan, they're refused exactly if two different users or groups end with one name. | combined |
 | In the combined files, every login keeps each GID that its own server gives it at the end of the plan, and gets none that its person doesn't have on one of the servers. | combined |
 
@@ -107,7 +108,8 @@ the combined files, to what's handed to the printing code.
   commands. They take it that a group's primary members follow it, as they do with groupmod, and that
   a user's new name replaces the old in their server's lists, as it does with usermod.
 - At the combined files' accounts, and not their text. They don't cover files that you join by hand.
-- At each check's own reasons to refuse. They don't show that a folder which passes every check gets a plan.
+- At whether there's a reason to refuse. They don't say which one is printed, or that a folder which counts
+  as short gets a plan if the numbers that are left would do.
 - At runs that finish. They don't rule out a crash or an endless search, which would print no plan.
 - At the bytes that were read. That the five paths are the right ones is only tested.
 
@@ -115,7 +117,7 @@ the combined files, to what's handed to the printing code.
 compared with each account's line.
 
 **Only tested:**
-- that good lines are accepted, that a good folder gets a plan, and the wording of problems and warnings
+- that good lines and harmless comments are accepted, and the wording of problems and warnings
 - that `no free UID` or `no free GID` only comes if the plan really needed one more
 - that every name that would let someone in is reported, once for each line and in order
 - that each person whose primary groups differ gets a warning, which accounts and groups it names, and

@@ -24,6 +24,20 @@ pub fn Server.other(self) -> Server {
 // group.
 pub data Account { server: Server, name: Text, id: Id, owner: Size, is_pinned: Bool = false }
 
+// How many different people, or groups, have these accounts.
+pub spec fn owner_count(accounts: [Account]) -> Int {
+  SpecSet.of(accounts.map(account => Int(account.owner))).size()
+}
+
+// The owners are numbered from 0, with no gaps.
+pub spec fn has_dense_owners(accounts: [Account]) -> Bool {
+  every account in accounts {
+    every lower in 0..account.owner {
+      any other in accounts { other.owner == lower }
+    }
+  }
+}
+
 // They share a number but not an owner, or an owner but not a number.
 pub spec fn are_at_odds(a: Account, b: Account) -> Bool { (a.id == b.id) != (a.owner == b.owner) }
 

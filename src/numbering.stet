@@ -5,7 +5,7 @@
 // server's. Someone who's left without one can keep the second server's if the whole chain of
 // owners in their way can too. Otherwise one owner in that chain needs a new number, whatever we
 // do. Nobody can keep a reserved number, so a chain ends there as if its owner had none.
-import ./ids { Account, Id, is_free_of_conflicts }
+import ./ids { Account, Id, has_dense_owners, is_free_of_conflicts, owner_count }
 import ./reserved { Reserved }
 import ./unused { UnusedIds, hands_out, is_free_regular, is_regular, is_system }
 
@@ -29,7 +29,7 @@ pub spec fn is_short_of_numbers(accounts: [Account], reserved: Reserved) -> Bool
 
   used = accounts.map(account => account.id)
   any free: List<Id> {
-    (free.size == 0 or any a in accounts { free.size <= a.owner + 1 }) and every id: Id {
+    free.size <= owner_count(accounts) and every id: Id {
       if is_free_regular(id, used, reserved) { free.has(id) }
     }
   }
@@ -58,9 +58,10 @@ spec fn may_shift(id: Id, index: Size, owners: [Owner]) -> Bool {
     and every owner in owners { owner.pinned != id }
 }
 
-// Owners have to be numbered from 0 with no gaps. Returns none if there are too few new numbers.
+// Returns none if there are too few new numbers.
 pub fn choose(accounts: [Account], reserved: Reserved) -> Numbering? {
   proved require is_free_of_conflicts(accounts), not reserved.has_a_pin(accounts)
+  proved require has_dense_owners(accounts)
   claim if result is some(chosen) { is_workable(accounts, chosen.final_ids, chosen.spare) }
   claim if result is some(chosen) {
     every id in chosen.final_ids { not reserved.has(id) }
@@ -69,6 +70,16 @@ pub fn choose(accounts: [Account], reserved: Reserved) -> Numbering? {
   claim if result?.spare is none { is_short_of_numbers(accounts, reserved) }
 
   owners = owners_of(accounts)
+
+  // There are no gaps, so each of these is really someone.
+  prove owners.size <= owner_count(accounts) by {
+    pigeonhole(
+      range_list(0, owners.size),
+      owner => owner,
+      SpecSet.of(accounts.map(account => Int(account.owner))).keys(),
+    )
+  }
+
   var keepers = Map<Id, Size>()
   for index, owner in owners {
     invariant every id, keeper in keepers { keeper < index and owners[keeper].pinned == id }

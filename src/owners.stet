@@ -32,13 +32,24 @@ pub fn assign(count: Size, same: [List<Size>]) -> List<Size> {
 
   claim result.size == count and keeps_together(result, same) and joins_no_strangers(result, same)
 
-  var numbers_by_root = Map<Size, Size>()  // Owners are numbered from 0, with no gaps.
+  // Owners are numbered from 0, with no gaps.
+  claim every owner in result {
+    every lower in 0..owner {
+      any other in result { other == lower }
+    }
+  }
+
+  var numbers_by_root = Map<Size, Size>()
   var owners = List<Size>()
   roots = roots_of(count, same)
   for at, root in roots {
     invariant owners.size == at and every a in 0..at { numbers_by_root.get(roots[a]) == owners[a] }
     invariant every key, number in numbers_by_root {
       number < numbers_by_root.size and numbers_by_root.keys()[number] == key
+    }
+
+    invariant every number in 0..numbers_by_root.size {
+      any owner in owners { owner == number }
     }
 
     owners.push(numbers_by_root.get_or_insert(root, numbers_by_root.size))

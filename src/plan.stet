@@ -1,6 +1,8 @@
 // Plans the users and the groups of both servers, or explains why that can't be done.
 import ./conflicts
-import ./ids { Account, Id, Kind, Refusal, Step, is_free_of_conflicts, refuse_if_any }
+import ./ids {
+  Account, Id, Kind, Refusal, Step, has_dense_owners, is_free_of_conflicts, refuse_if_any,
+}
 import ./intruders { has_intruder }
 import ./merge { Merge }
 import ./numbering { is_short_of_numbers }
@@ -10,6 +12,7 @@ import ./renaming
 import ./reserved { Reserved, is_reserved }
 import ./roster { Roster, has_all_named, is_roster_of, lists_everyone }
 import ./safety { SafePlan, can_be_taken, ends_at, id_after }
+import ./unused { is_free_regular }
 
 pub data Plan {
   renames: List<Rename>,  // These come first, so all the rest has the new names.
@@ -114,6 +117,18 @@ pub proof fn room_rules_out_a_shortage(
   require free.all_distinct(id => id), every id in free { is_free_in(loaded, kind, id) }
   require free.size > loaded.machines[0].entries(kind).size + loaded.machines[1].entries(kind).size
   claim not runs_short(accounts, reserved, loaded, kind)
+
+  if not runs_short(accounts, reserved, loaded, kind) { return }
+  prove accounts.size < free.size
+  prove every id in free {
+    is_free_regular(id, accounts.map(account => account.id), reserved)
+  }
+
+  prove every others: List<Id> {
+    if every id in free { others.has(id) } { free.size <= others.size }
+  } by {
+    pigeonhole(free, id => id, others)
+  }
 }
 
 pub fn for_merge(take merge: Merge) -> Plan {
@@ -197,6 +212,7 @@ pub fn for_merge(take merge: Merge) -> Plan {
 // Returns none if it needs a new number or a spare, and none is left.
 pub fn make(accounts: [Account], reserved: Reserved) -> SafePlan? {
   proved require is_free_of_conflicts(accounts), not reserved.has_a_pin(accounts)
+  proved require has_dense_owners(accounts)
   claim if result is some(plan) {
     plan.accounts == accounts
       and (every id in plan.final_ids { not reserved.has(id) })

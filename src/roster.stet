@@ -1,7 +1,7 @@
 // Applies merge.txt to the users, or the groups, of both servers: who owns each account, which
 // ones are pinned, and which numbers are reserved.
 import ./account_file { Entry }
-import ./ids { Account, Id, Kind, Server }
+import ./ids { Account, Id, Kind, Server, has_dense_owners }
 import ./merge { Merge }
 import ./merge_file { AccountName, Instruction, at_line }
 import ./owners { joins_no_strangers, keeps_together }
@@ -143,6 +143,7 @@ pub proof fn only_the_named_are_joined(
 // Adds a reason for each account that merge.txt names and the server doesn't have.
 pub fn Roster.new(merge: Merge, kind: Kind, edit reasons: List<Text>) -> Roster {
   claim is_roster_of(result.accounts, merge, kind)
+  claim has_dense_owners(result.accounts)
   claim every id: Int { result.reserved.has(id) == is_reserved(merge, kind, id) }
   claim reasons.is_empty()
     == ((old reasons).is_empty() and has_all_named(result.accounts, merge, kind))
