@@ -1,10 +1,7 @@
 # Notes
 
 ## Open questions
-- What should happen to a pinned account whose number is reserved? The ticket moves every account off
-  such a number, but rule 2 says that a pinned one stays. No plan can keep both rules 2 and 12, so for now
-  it's a conflict, and there's no plan. That includes 0 and 65534, so a range such as `60000-99999` has to
-  be split around 65534 if a server has an account there.
+There are none.
 
 ## What must always hold
 1. Two different people on a server never share an ID, wherever I stop.
@@ -30,7 +27,8 @@
   other namesakes, and only renames what merge.txt tells it to.
 - 0 and 65534 are always pinned, for users and for groups.
 - A pin of an ID that isn't in its server's file is refused, even if it's reserved.
-- Each pinned account on a reserved number is one conflict, after those between that kind's pins.
+- Each pinned account on a reserved number is one conflict, after those between that kind's pins. That
+  includes 0 and 65534, so `60000-99999` has to be split around 65534 if a server has an account there.
 - Someone who's moved off a reserved number may end on the one that they have on the other server.
 - A `reserve` line needs at least one word. Its IDs may have leading zeros, and `7-7` is a range.
 - An ID is plain decimal digits, from 0 to 4294967294.
