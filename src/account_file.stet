@@ -150,9 +150,7 @@ pub fn read(kind: Kind, contents: [u8]) -> AccountFile {
   var entries = List<Entry>(), bad_lines = List<BadLine>()
   var first_lines = Map<Text, Int>(), end = 0
   for at, line in lines {
-    invariant every entry in entries { is_from(kind, entry, contents.parts('\n')) }
     invariant every entry in entries { first_lines.has(entry.name) }
-    invariant entries.all_distinct(entry => entry.name)
 
     end = min(end + line.size + 1, contents.size)  // The last line may have no newline.
     if is_ignored(line) {

@@ -119,6 +119,8 @@ pub proof fn room_rules_out_a_shortage(
   claim not runs_short(accounts, reserved, loaded, kind)
 
   if not runs_short(accounts, reserved, loaded, kind) { return }
+
+  // Any list of all the free numbers has these in it, so it's longer than the roster.
   prove accounts.size < free.size
   prove every id in free {
     is_free_regular(id, accounts.map(account => account.id), reserved)

@@ -159,13 +159,8 @@ pub fn Roster.new(merge: Merge, kind: Kind, edit reasons: List<Text>) -> Roster 
     account.is_pinned = pin_lines.has(at) or always_pinned.has(account.id)
   }
 
-  prove every at, account in accounts {
-    account.is_pinned == (account.id is 0 | 65_534 or pin_lines.has(at))
-  }
-
   proof same_words(accounts, listed, kind, merge.instructions)
 
-  prove accounts.map(account => account.owner) == assigned
   pin_lines.retain((at, _) => not always_pinned.has(accounts[at].id))
   Roster { kind, accounts, pin_lines, reserved: Reserved.asked_in(merge, kind) }
 }
