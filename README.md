@@ -23,7 +23,7 @@ command line is wrong or a file can't be read, and 3 if the output couldn't be w
 
 ## The folder
 Put each server's `passwd` and `group` in a folder with its name, as in [sample/](sample), and write
-`merge.txt` beside those. It begins with `servers`, and `#` starts a comment.
+`merge.txt` beside those. It begins with `servers`, and a word that begins with `#` starts a comment.
 
 | A line of merge.txt | Means |
 |-|-|
