@@ -71,8 +71,16 @@ plan, so make a new one and follow it first. If you've taken any steps, start fr
   leave its files to someone else, and one that's replaced by a link can give away any file, even root's.
   So until you're done, stop the processes of every user but root, even those who don't move, and any job
   or other machine that moves files on those disks. The plan says so, but can't check it.
+- The commands don't check where they start from. A swap that's run twice, or on the other server, trades two
+  people's files. A new plan in the middle of a step can give files away.
+- An empty copy, or one that was cut short, can pass. Check that yours are whole.
+- ACLs aren't changed, so an old entry lets in whoever holds its number next.
+- usermod changes the owner of a home folder even if it's outside `DISKS`, which matters if other machines
+  mount it. A rename leaves /etc/subuid under the old name.
+- A person can end among the services' numbers, or a service among people's.
+- `no free UID` or `no free GID` can come while gaps below the highest number are unused.
 - Shadow files aren't combined.
-- A dropped passwd line's home and shell are lost.
+- A dropped passwd line's home and shell are lost. So is its password field, so a locked login can open.
 - Two people may be left with one home folder.
 - A new name only has to suit the files. usermod and groupmod may refuse some, such as very long ones.
 - It doesn't ask LDAP, so reserve its numbers in merge.txt, or they may be kept or picked. Names aren't
