@@ -1,7 +1,7 @@
 // Runs the real main on folders whose files are only safe if the administrator is given the right
 // advice.
 import server/scenarios
-import ./combining { Files, planned, refused, run_on, user, usual_advice }
+import ./folders { Files, planned, refused, run_on, user, usual_advice }
 
 test "a user who doesn't move has to be stopped too" with scenarios {
   expect run_on(

@@ -1,9 +1,7 @@
 // Runs the real main on lines that look harmless, but with which a plan would change someone's
 // groups.
 import server/scenarios
-import ./combining { Files, printed, refused, run_on, user }
-
-const every_output: List<Text> = ["m", "--combined passwd m", "--combined group m"]
+import ./folders { Files, every_output, printed, refused, run_on, user }
 
 fn still_given(place: Str) -> Text {
   "{place}: glibc still gives this commented-out group to its members. "

@@ -1,33 +1,6 @@
 // Runs the real main on servers whose files would change someone's groups once they're combined.
-import server/scenarios { CommandResult, run_command, write_file }
-import ./main
-
-// The lines of one server's files.
-pub data Files { passwd: List<Text>, group: List<Text> }
-
-pub fn run_on(instructions: Str, a: Files, b: Files, arguments: Str = "m") -> CommandResult {
-  var result = CommandResult {}
-  scenarios.run(main.main, autostart: false, () => {
-    write_file("m/merge.txt", "servers a b\n{instructions}\n")
-    for (server, files) in [("a", a), ("b", b)] {
-      write_file("m/{server}/passwd", files.passwd.map(line => "{line}\n").join(""))
-      write_file("m/{server}/group", files.group.map(line => "{line}\n").join(""))
-    }
-
-    result = run_command(arguments)
-  })
-
-  result
-}
-
-pub fn user(name: Str, uid: Int, gid: Int) -> Text { "{name}:x:{uid}:{gid}::/home/{name}:/bin/sh" }
-
-pub fn refused(problems: [Text]) -> CommandResult {
-  total = "renumber: no plan, because of {problems.size.with_noun("problem")}"
-  CommandResult { exit_code: 1, stderr: "{problems.join("\n")}\n{total}\n" }
-}
-
-pub fn planned(plan: Str) -> CommandResult { CommandResult { exit_code: 0, stdout: plan } }
+import server/scenarios { CommandResult }
+import ./folders { Files, planned, printed, refused, run_on, user, usual_advice }
 
 const unlist_or_join = "Take the name off that list, or first make them a member of this group, "
   + "or of one that merge.txt makes the same."
@@ -294,22 +267,6 @@ fn run_with_renames(arguments: Str) -> CommandResult {
   run_on(instructions, a, b, arguments)
 }
 
-// Every plan that has steps has these lines.
-pub const usual_advice = """
-  How to follow this plan
-    - Set DISKS to the mount points of the server's own file systems: DISKS='/ /home /var'
-    - Look for files that belong to no account: find $\{DISKS:?} -xdev -nouser -o -nogroup
-      Settle those first, or they'll go to whoever is moved to their number, even as a spare.
-    - Until you're done, add no accounts, and stop the processes of every user but root, even those
-      who don't move, and any job or other machine that moves files on DISKS. A process keeps its
-      old numbers, and a folder that's moved or replaced during a find can give files away.
-    - Take a server's steps in order, as root. Either server can go first.
-    - You can stop anywhere, but go on from that very command, and never past one that failed.
-      Finish the step before you make a new plan, which wouldn't know of the files left behind.
-    - chown and chgrp clear set-user-ID and set-group-ID bits and file capabilities, and don't
-      touch ACLs or quotas. Note those first, and put them back afterward.
-  """
-
 test "renames are the first steps, and the rest of the plan has the new names" with scenarios {
   expect run_with_renames("m") == planned("""
     Renumbering plan for a and b
@@ -451,10 +408,6 @@ test "a space doesn't matter on the other server, before another name, or to a g
 
   expect result.exit_code == 0 and result.stdout.contains(" usermod -l annb ann\n")
   expect result.stderr == ""
-}
-
-pub fn printed(lines: [Str]) -> CommandResult {
-  CommandResult { exit_code: 0, stdout: lines.map(line => "{line}\n").join("") }
 }
 
 test "the combined passwd has each name once, with its final numbers" with scenarios {

@@ -1,6 +1,6 @@
 // Runs the real main on folders whose merge.txt reserves numbers.
 import server/scenarios { CommandResult }
-import ./combining { Files, planned, printed, refused, run_on, user, usual_advice }
+import ./folders { Files, every_output, planned, printed, refused, run_on, user, usual_advice }
 
 test "a new UID passes over reserved ones, and a new GID doesn't" with scenarios {
   expect run_on(
@@ -84,7 +84,7 @@ test "a spare passes over reserved numbers, but doesn't follow the highest of th
 }
 
 test "a swap with no spare left gets no plan, and no combined file" with scenarios {
-  arguments = each("m", "--combined passwd m", "--combined group m")
+  arguments = each(every_output)
   expect run_on_swap("reserve users 1002-4294967294", arguments) == refused(["no free UID"])
 }
 
