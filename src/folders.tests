@@ -37,6 +37,40 @@ pub fn run_on(instructions: Str, a: Files, b: Files, arguments: Str = "m") -> Co
   result
 }
 
+// Each server has its own Ann and its own lab, and Cy has another login on b.
+pub fn run_with_renames(arguments: Str) -> CommandResult {
+  instructions = """
+    rename group b:lab lab2
+    rename user b:ann annb
+    rename user b:cyrus cy
+    common group staff
+    common user bob
+    same user a:cy b:cyrus
+    """
+
+  a = Files {
+    passwd: [
+      "ann:x:1000:50:Ann Hale:/home/ann:/bin/bash",
+      "bob:x:1001:50:Bob:/home/bob:/bin/bash",
+      "cy:x:1002:60:Cy:/home/cy:/bin/bash",
+    ],
+    group: ["staff:x:50:", "sudo:x:27:ann", "lab:x:60:bob"],
+  }
+
+  b = Files {
+    passwd: [
+      "# People",
+      "cyrus:x:1001:50:Cyrus:/home/cyrus:/bin/sh",
+      "bob:x:1002:50:Robert:/srv/bob:/bin/zsh",
+      "",
+      "ann:x:1005:70:Ann Ruiz,Room 4,,:/home/aruiz:/bin/sh",
+    ],
+    group: ["staff:x:50:ann", "lab:x:70:ann,cyrus"],
+  }
+
+  run_on(instructions, a, b, arguments)
+}
+
 // The arguments for the plan, and for each combined file.
 pub const every_output: List<Text> = ["m", "--combined passwd m", "--combined group m"]
 

@@ -1,6 +1,6 @@
 // These tests run the real main, and the real C code, on a simulated machine.
 import server/scenarios { CommandResult, run_command, write_file }
-import ./folders { refused, with_swap }
+import ./folders { refused, run_with_renames, with_swap }
 
 test "a swap is planned through a spare" with scenarios {
   with_swap(() => {
@@ -147,4 +147,10 @@ test "a missing file or operand ends with 2" with scenarios {
     expect run_command("").exit_code == 2
     expect run_command("--help").stdout.contains("merge.txt")
   })
+}
+
+test "only an account file can be combined" with scenarios {
+  result =
+    run_with_renames("--combined {each("shadow", "user", "groups", "PASSWD", "pass", "''", "")} m")
+  expect result.exit_code == 2 and result.stdout == ""
 }

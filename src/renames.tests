@@ -1,3 +1,5 @@
+import server/scenarios
+import ./folders { Files, planned, refused, run_on, run_with_renames, user, usual_advice }
 import ./plan
 import ./samples { merge_of }
 
@@ -102,4 +104,128 @@ test "renames wait until there's no conflict, and member lists wait for them" {
     "merge.txt:3: can't rename b:bob to bob: b already has a user bob",
     "merge.txt:2: can't rename a:ann to ann: a already has a group ann",
   ]
+}
+
+test "renames are the first steps, and the rest of the plan has the new names" with scenarios {
+  expect run_with_renames("m") == planned("""
+    Renumbering plan for a and b
+      a: move 0 of 3 users and 0 of 3 groups, in 0 steps
+      b: move 2 of 3 users and 0 of 2 groups, and rename 3, in 6 steps
+
+    Check these first
+      - a:cy and b:cy have different primary groups, a:lab and b:staff. A combined passwd can keep only one.
+
+    Final numbers for users
+       UID  a    b
+      1000  ann  -
+      1001  bob  bob (from 1002)
+      1002  cy   cy (from 1001)
+      1005  -    annb
+
+    Final numbers for groups
+      GID  a      b
+       27  sudo   -
+       50  staff  staff
+       60  lab    -
+       70  -      lab2
+
+    {usual_advice}
+      - A rename leaves home folders, crontabs and sudoers to you.
+
+    Steps on a
+      There are none.
+
+    Steps on b
+      1. Rename user cyrus to cy
+           usermod -l cy cyrus
+      2. Rename user ann to annb
+           usermod -l annb ann
+      3. Rename group lab to lab2
+           groupmod -n lab2 lab
+      4. Move user cy from 1001 to 1006, a spare, until step 6
+           usermod -u 1006 cy
+           find $\{DISKS:?} -xdev -uid 1001 -exec chown -h cy \{} +
+      5. Move user bob from 1002 to 1001
+           usermod -u 1001 bob
+           find $\{DISKS:?} -xdev -uid 1002 -exec chown -h bob \{} +
+      6. Move user cy from 1006 to 1002
+           usermod -u 1002 cy
+           find $\{DISKS:?} -xdev -uid 1006 -exec chown -h cy \{} +
+
+    """)
+}
+
+test "a pinned account can be renamed, in a plan with no moves" with scenarios {
+  expect run_on(
+    "common group staff\nrename user a:ann anna\npin user a:ann",
+    Files { passwd: [user("ann", 1000, 50)], group: ["staff:x:50:", "sudo:x:27:ann"] },
+    Files { passwd: [user("ann", 1001, 50)], group: ["staff:x:50:"] },
+  )
+    == planned("""
+      Renumbering plan for a and b
+        a: move 0 of 1 user and 0 of 2 groups, and rename 1, in 1 step
+        b: move 0 of 1 user and 0 of 1 group, in 0 steps
+
+      Final numbers for users
+         UID  a              b
+        1000  anna (pinned)  -
+        1001  -              ann
+
+      Final numbers for groups
+        GID  a      b
+         27  sudo   -
+         50  staff  staff
+
+      {usual_advice}
+        - A rename leaves home folders, crontabs and sudoers to you.
+
+      Steps on a
+        1. Rename user ann to anna
+             usermod -l anna ann
+
+      Steps on b
+        There are none.
+
+      """)
+}
+
+fn spaced(line: Int) -> Text {
+  "merge.txt:3: can't rename b:ann to annb: b/group:{line} has a space before that name, "
+    + "so usermod would miss it. Take the space out, on b and in this copy."
+}
+
+test "a user isn't renamed if a space would hide them from usermod" with scenarios {
+  members = each("bob, ann", "bob, ann, ", " ann", "ann,  ann")
+  expect run_on(
+    "common group staff\nrename user b:ann annb",
+    Files { passwd: [user("ann", 1000, 50)], group: ["staff:x:50:"] },
+    Files {
+      passwd: [user("bob", 1001, 50), user("ann", 1002, 50)],
+      group: ["staff:x:50:", "lab:x:60:{members}"],
+    },
+    each("m", "--combined group m"),
+  ) == refused([spaced(2)])
+}
+
+test "only the first line with a space before the name is given" with scenarios {
+  expect run_on(
+    "common group staff\nrename user b:ann annb",
+    Files { passwd: [], group: ["staff:x:50:"] },
+    Files {
+      passwd: [user("ann", 1002, 50)],
+      group: ["staff:x:50:ann, annie", "# bob, ann", "lab:x:60: ann", "web:x:70: ann"],
+    },
+  ) == refused([spaced(3)])
+}
+
+test "a space doesn't matter on the other server, before another name, or to a group"
+    with scenarios {
+  result = run_on(
+    "rename user b:ann annb\nrename group b:bob crew",
+    Files { passwd: [user("ann", 1000, 50)], group: ["staff:x:50: ann"] },
+    Files { passwd: [user("ann", 1001, 60), user("bob", 1002, 60)], group: ["bob:x:60:ann, bob"] },
+  )
+
+  expect result.exit_code == 0 and result.stdout.contains(" usermod -l annb ann\n")
+  expect result.stderr == ""
 }
