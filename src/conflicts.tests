@@ -1,3 +1,5 @@
+import server/scenarios { run_command, write_file }
+import ./folders { refused, with_swap }
 import ./plan
 import ./samples { merge_of }
 
@@ -102,4 +104,18 @@ test "there's a conflict exactly if two accounts are at odds, and otherwise a pl
       }
     }
   }
+}
+
+test "conflicting pins, or a mistyped name, give no plan" with scenarios {
+  with_swap(() => {
+    write_file("m/merge.txt", "servers a b\ncommon user ann\npin users a:ann b:ann")
+    expect run_command("m") == refused([
+      "conflicting pins: a:ann stays at UID 1000 (merge.txt:3) and b:ann stays at UID 1001 "
+        + "(merge.txt:3), but merge.txt makes them one person, with one number. "
+        + "Remove a pin, or keep them separate.",
+    ])
+
+    write_file("m/merge.txt", "servers a b\npin group b:staf")
+    expect run_command("m") == refused(["merge.txt:2: b has no group staf"])
+  })
 }

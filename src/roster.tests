@@ -1,3 +1,5 @@
+import server/scenarios { run_command, write_file }
+import ./folders { with_swap }
 import ./samples { merge_of }
 
 fn users(on_a: Str, on_b: Str, instructions: Str) -> List<Account> {
@@ -55,4 +57,25 @@ test "a rename needs an account of that kind, by its name" {
     "merge.txt:2: b has no user ann",
     "merge.txt:3: b has no user 2 by name, and only a pin takes an ID",
   ]
+}
+
+test "a pinned ID stays, even if another account has that number for its name" with scenarios {
+  with_swap(() => {
+    write_file("m/merge.txt", "servers a b\npin user b:1000")
+    write_file("m/b/passwd", "db:x:1000:60::/:\n1000:x:2000:60::/:\n")
+    write_file("m/b/group", "staff:x:60:\n")
+    result = run_command("m")
+    expect result.exit_code == 0 and result.stdout.contains("  b: move 0 of 2 users ")
+  })
+}
+
+test "a name that one server lacks doesn't join the stranger who has it for an ID" with scenarios {
+  with_swap(() => {
+    write_file("m/merge.txt", "servers a b\ncommon user 4711")
+    write_file("m/a/passwd", "4711:x:1000:50::/:\n")
+    write_file("m/b/passwd", "eve:x:4711:60::/:\n")
+    result = run_command("m")
+    expect result.exit_code == 1 and result.stdout == ""
+    expect result.stderr.starts_with("merge.txt:2: b has no user ")
+  })
 }
