@@ -301,3 +301,11 @@ test "a tab before a user who's to be renamed is a bad line, in one round with t
       has_control("b/group:2"),
     ])
 }
+
+test "a bad line's number counts the comments above it" with scenarios {
+  expect run_on(
+    "common group staff",
+    Files { passwd: [user("ann", 1000, 50)], group: ["staff:x:50:"] },
+    Files { passwd: ["# People", "bob:x:1OO1:50::/home/bob:/bin/sh"], group: ["staff:x:50:"] },
+  ) == refused(["b/passwd:2: the UID \"1OO1\" isn't a number from 0 to 4294967294"])
+}

@@ -104,3 +104,12 @@ test "the advice on namesakes says that it changes the plan" with scenarios {
         + "If you've taken any steps, start from new copies.",
     ])
 }
+
+test "the first server's line gets the second's number, if that saves a move" with scenarios {
+  expect run_on(
+    "common group staff\ncommon user ann",
+    Files { passwd: [user("ann", 1000, 50)], group: ["staff:x:50:"] },
+    Files { passwd: [user("bob", 1000, 50), user("ann", 1001, 50)], group: ["staff:x:50:"] },
+    "--combined passwd m",
+  ) == printed([user("ann", 1001, 50), user("bob", 1000, 50)])
+}

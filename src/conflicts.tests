@@ -1,5 +1,5 @@
 import server/scenarios { run_command, write_file }
-import ./folders { refused, with_swap }
+import ./folders { Files, refused, run_on, user, with_swap }
 import ./plan
 import ./samples { merge_of }
 
@@ -118,4 +118,17 @@ test "conflicting pins, or a mistyped name, give no plan" with scenarios {
     write_file("m/merge.txt", "servers a b\npin group b:staf")
     expect run_command("m") == refused(["merge.txt:2: b has no group staf"])
   })
+}
+
+test "a pin by name and a pin by ID can't hold one number for two people" with scenarios {
+  expect run_on(
+    "common group staff\npin user a:db\npin user b:105",
+    Files { passwd: [user("db", 105, 50)], group: ["staff:x:50:"] },
+    Files { passwd: [user("web", 105, 50)], group: ["staff:x:50:"] },
+  )
+    == refused([
+      "conflicting pins: a:db stays at UID 105 (merge.txt:3) and b:web stays at UID 105 "
+        + "(merge.txt:4), but only one person can have that number. If they're the same, add "
+        + "\"same user a:db b:web\" to merge.txt. If not, remove a pin.",
+    ])
 }

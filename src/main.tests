@@ -1,7 +1,7 @@
 // Tests the command line and the exit codes. Each rule is tested beside the module that has it, and
 // walkthrough.tests tries them all together on made-up servers.
-import server/scenarios { CommandResult, run_command, write_file }
-import ./folders { run_with_renames, with_swap }
+import server/scenarios { CommandResult, remove_file, run_command, write_file }
+import ./folders { Files, run_with_renames, user, with_folder, with_swap }
 
 test "a swap is planned through a spare" with scenarios {
   with_swap(() => {
@@ -62,4 +62,14 @@ test "only an account file can be combined" with scenarios {
   result =
     run_with_renames("--combined {each("shadow", "user", "groups", "PASSWD", "pass", "''", "")} m")
   expect result.exit_code == 2 and result.stdout == ""
+}
+
+test "a missing group file isn't taken for an empty one" with scenarios {
+  a = Files { passwd: [user("ann", 1000, 50)], group: ["staff:x:50:"] }
+  b = Files { passwd: [user("bob", 1001, 50)], group: [] }
+  with_folder("common group staff", a, b, () => {
+    remove_file("m/b/group")
+    expect run_command("m")
+      == CommandResult { exit_code: 2, stderr: "renumber: \"m/b/group\": no such file or folder\n" }
+  })
 }

@@ -1,6 +1,6 @@
 // Runs the real main on folders that can't be loaded.
 import server/scenarios { run_command, write_file }
-import ./folders { refused, with_swap }
+import ./folders { Files, refused, run_on, user, with_swap }
 
 test "bad lines in all the files are reported together" with scenarios {
   with_swap(() => {
@@ -57,4 +57,12 @@ test "a merge.txt that isn't UTF-8 isn't guessed at" with scenarios {
     result = run_command("m")
     expect result.exit_code == 2 and result.stdout == "" and result.stderr.contains("UTF-8")
   })
+}
+
+test "a primary group that only the other server has is refused" with scenarios {
+  expect run_on(
+    "common group staff",
+    Files { passwd: [user("ann", 1000, 50)], group: ["staff:x:50:", "lab:x:60:"] },
+    Files { passwd: [user("bob", 1001, 60)], group: ["staff:x:50:"] },
+  ) == refused(["b/passwd:1: bob's primary group, 60, isn't in b/group"])
 }

@@ -229,3 +229,14 @@ test "a space doesn't matter on the other server, before another name, or to a g
   expect result.exit_code == 0 and result.stdout.contains(" usermod -l annb ann\n")
   expect result.stderr == ""
 }
+
+test "a rename to a stranger's name on the other server gives no plan" with scenarios {
+  expect run_on(
+    "common group staff\nrename user b:bob cy",
+    Files { passwd: [user("cy", 1000, 50)], group: ["staff:x:50:"] },
+    Files { passwd: [user("bob", 1001, 50)], group: ["staff:x:50:"] },
+  )
+    == refused([
+      "merge.txt:3: can't rename b:bob to cy: a different person on a ends with that name",
+    ])
+}

@@ -157,3 +157,37 @@ test "a user who doesn't move has to be stopped too" with scenarios {
 
       """)
 }
+
+test "a user with two names is counted twice, and moves in one step" with scenarios {
+  expect run_on(
+    "common group staff\nsame user b:ftp b:upload",
+    Files { passwd: [user("db", 105, 50)], group: ["staff:x:50:"] },
+    Files { passwd: [user("ftp", 105, 50), user("upload", 105, 50)], group: ["staff:x:50:"] },
+  )
+    == planned("""
+      Renumbering plan for a and b
+        a: move 0 of 1 user and 0 of 1 group, in 0 steps
+        b: move 2 of 2 users and 0 of 1 group, in 1 step
+
+      Final numbers for users
+        UID  a   b
+        105  db  -
+        999  -   ftp, upload (from 105)
+
+      Final numbers for groups
+        GID  a      b
+         50  staff  staff
+
+      {usual_advice}
+
+      Steps on a
+        There are none.
+
+      Steps on b
+        1. Move user ftp, upload from 105 to 999
+             usermod -u 999 ftp
+             usermod -u 999 -o upload
+             find $\{DISKS:?} -xdev -uid 105 -exec chown -h ftp \{} +
+
+      """)
+}
