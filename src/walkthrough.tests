@@ -5,198 +5,8 @@
 import random
 import server/scenarios { run_command, write_file }
 import ./main
-
-data Row {
-  server: Text,
-  is_group: Bool,
-  name: Text,
-  who: Int,  // the person, or the group, that the account belongs to
-  id: Int,
-  is_pinned: Bool = false,
-  members: List<Text> = [],
-}
-
-data Reservation { is_group: Bool, low: Int, high: Int }
-
-data World {
-  rows: List<Row> = [],
-  file_ids: List<Int> = [],              // Each row owns one file, at the same position.
-  primary_gids: Map<Size, Int> = Map(),  // for each user's row
-  merge_text: Text = "servers a b\n",
-  old_names: Map<Size, Text> = Map(),  // for each row that merge.txt renames
-  reservations: List<Reservation> = [],
-  is_in_use: Bool = true,  // Someone may be moving files.
-}
-
-fn World.is_reserved(self, is_group: Bool, id: Int) -> Bool {
-  @reservations.any(range => range.is_group == is_group and range.low <= id <= range.high)
-}
-
-fn Row.is_beside(self, other: Row) -> Bool {
-  @server == other.server and @is_group == other.is_group
-}
-
-fn noun(is_group: Bool) -> Str {
-  if is_group { "group" } else { "user" }
-}
-
-// These are on both sides of each limit in NOTES.md.
-const number_pools: List<[Int; 6]> = [
-  [998, 999, 1000, 1001, 1002, 1003],
-  [0, 1, 99, 100, 999, 1000],
-  [0, 1000, 59_997, 59_998, 60_000, 65_534],
-  [59_999, 60_000, 65_533, 65_534, 65_535, 65_536],
-  [0, 59_999, 65_537, 2_147_483_648, 4_294_967_293, 4_294_967_294],
-]
-
-// Six owners compete for six numbers. Some are missing from a server, and some have two names. On
-// b, some are strangers, who may have the name of someone on a.
-fn made_up_rows(edit rng: random.Rng, server: Str, is_group: Bool, pool: [Int]) -> List<Row> {
-  var numbers = copy pool, rows = List<Row>()
-  rng.shuffle(edit numbers)
-  for at, id in pool {
-    // Root and nobody are usually the same on both servers, or few worlds would have a plan.
-    if id is 0 | 65_534 and rng.below(8) > 0 and numbers.find(id) is some(found) {
-      numbers.swap(at, found)
-    }
-  }
-
-  for at, id in numbers {
-    if at > 0 and rng.below(6) == 0 { continue }
-    who = if server == "b" and rng.below(10) == 0 { at + 6 } else { at }
-    name = if rng.below(2) == 0 { "{server}{at}" } else { "n{at}" }
-    row = Row { server, is_group, name, who, id, is_pinned: id is 0 | 65_534 }
-    rows.push(row)
-    if rng.below(8) == 0 { rows.push(Row { ..row, name: "alias{at}" }) }
-  }
-
-  rng.shuffle(edit rows)
-  rows
-}
-
-fn made_up_world(seed: u64, pool: [Int]) -> World {
-  var rng = random.new(seed), rows = List<Row>()
-  for server in ["a", "b"] {
-    for is_group in [false, true] { rows.append(made_up_rows(edit rng, server, is_group, pool)) }
-  }
-
-  world_of(edit rng, rows)
-}
-
-const few_names: List<Text> = ["ann", "bob", "cy", "di", "eve", "flo"]
-
-// Three owners share a few names, so most have several, which may be someone else's on the other
-// server. A list may also have names with no account on its server, and the same name twice.
-fn tangled_world(seed: u64) -> World {
-  var rng = random.new(seed), rows = List<Row>()
-  for server in ["a", "b"] {
-    for is_group in [false, true] {
-      var names = copy few_names, ids = [1000, 1001, 1002]
-      rng.shuffle(edit names)
-      rng.shuffle(edit ids)
-      for name in names[..1 + rng.below(names.size)] {
-        who = rng.below(ids.size)
-        rows.push(Row { server, is_group, name, who, id: ids[who] })
-      }
-    }
-  }
-
-  var world = world_of(edit rng, rows)
-  for edit row in world.rows {
-    while row.is_group and rng.below(3) == 0 {
-      row.members.push(few_names[rng.below(few_names.size)])
-    }
-  }
-
-  world
-}
-
-fn world_of(edit rng: random.Rng, rows: [Row]) -> World {
-  var world = World { rows, file_ids: rows.map(row => row.id) }
-  for at in 0..world.rows.size {
-    world.add_instructions(edit rng, at)
-    world.add_memberships(edit rng, at)
-  }
-
-  world
-}
-
-fn World.add_instructions(edit self, edit rng: random.Rng, at: Size) {
-  row = copy @rows[at]
-  if rng.below(12) == 0 {
-    word = if rng.below(2) == 0 { "{row.id}" } else { "{row.name}" }
-    @merge_text.add("pin {noun(row.is_group)} {row.server}:{word}\n")
-    for edit other in @rows {
-      if other.is_beside(row) and (word == other.name or word == "{other.id}") {
-        other.is_pinned = true
-      }
-    }
-  }
-
-  same = @rows[..at].last_where(other => other.is_group == row.is_group and other.who == row.who)
-    else return
-  if same.name == row.name {
-    @merge_text.add("common {noun(row.is_group)}s {row.name}\n")
-  } else {
-    @merge_text.add("same {noun(row.is_group)} {same.server}:{same.name} {row.server}:{row.name}\n")
-  }
-}
-
-fn World.add_memberships(edit self, edit rng: random.Rng, at: Size) {
-  row = copy @rows[at]
-  others = @rows.filter(other => other.server == row.server and other.is_group != row.is_group)
-  if row.is_group {
-    for user in others {
-      if rng.below(3) == 0 { @rows[at].members.push(user.name) }
-    }
-  } else {
-    @primary_gids[at] = others[rng.below(others.size)].id
-  }
-}
-
-// Does what usermod -l or groupmod -n would.
-fn World.rename(edit self, at: Size, name: Str) {
-  row = copy @rows[at]
-  @rows[at].name = name
-  for edit group in @rows {
-    if row.is_group or group.server != row.server { continue }
-    for edit member in group.members {
-      if member == row.name { member = name }
-    }
-  }
-}
-
-fn World.before_renames(self) -> World {
-  var world = copy self
-  for at, name in @old_names { world.rename(at, name) }
-  world
-}
-
-fn World.write_files(self) {
-  write_file("in/merge.txt", @merge_text)
-  rows = @before_renames().rows
-  for server in ["a", "b"] {
-    var passwd = "", group = ""
-    for at, row in rows {
-      if row.server != server { continue }
-      if row.is_group {
-        group.add("{row.name}:x:{row.id}:{row.members.join(",")}\n")
-      } else {
-        passwd.add("{row.name}:x:{row.id}:{@primary_gids[at]}::/:\n")
-      }
-    }
-
-    write_file("in/{server}/passwd", passwd)
-    write_file("in/{server}/group", group)
-  }
-}
-
-fn number(word: Str) -> Int { word.to_int() else panic("{word} isn't a number") }
-
-fn World.position(self, server: Str, is_group: Bool, name: Str) -> Size {
-  @rows.find_where(row => row.server == server and row.is_group == is_group and row.name == name)
-    else panic("{server} has no {name}")
-}
+import ./model/made_up { few_names, made_up_world, number_pools, reserve_some, tangled_world }
+import ./model/world { Row, World, noun, number }
 
 // Does what usermod -u or groupmod -g would.
 fn World.renumber(edit self, at: Size, id: Int, may_share: Bool) {
@@ -231,30 +41,6 @@ fn World.run(edit self, server: Str, command: [Str]) {
     ["groupmod", "-n", to, name] => @rename(@position(server, true, name), to)
     else => panic("an unknown command: {command.join(" ")}")
   }
-}
-
-// The GIDs that logging in gives a user: the primary one, and that of each group that lists them.
-fn World.gids_of(self, user: Size) -> List<Int> {
-  listing =
-    @rows.filter(row => row.server == @rows[user].server and row.members.has(@rows[user].name))
-  listing.map(group => group.id) + [@primary_gids[user]]
-}
-
-// The groups on these servers that those GIDs let the user into.
-fn World.groups_of(self, user: Size, servers: [Str]) -> Set<Int> {
-  gids = @gids_of(user)
-  groups = @rows.filter(row => row.is_group and gids.has(row.id) and servers.has(row.server))
-  Set.of(groups.map(group => group.who))
-}
-
-// The groups that any of a person's accounts is in, on its own server.
-fn World.groups_of_person(self, who: Int) -> Set<Int> {
-  var groups = Set<Int>()
-  for at, row in @rows {
-    if not row.is_group and row.who == who { groups.add_all(@groups_of(at, [row.server])) }
-  }
-
-  groups
 }
 
 fn expect_safe_to_stop(start: World, now: World) {
@@ -485,11 +271,6 @@ fn follow(start: World, plan: Str) -> World {
   now
 }
 
-fn World.has_conflicting_pins(self) -> Bool {
-  pinned = @rows.filter(row => row.is_pinned)
-  pinned.any(x => pinned.any(y => x.is_group == y.is_group and (x.id == y.id) != (x.who == y.who)))
-}
-
 // A name in the list of the group at this position, which would let in someone new.
 data Intrusion { group: Size, name: Text, problem: Text }
 
@@ -572,17 +353,6 @@ test "the rules hold however the two servers' names are tangled" with scenarios 
   expect tally.settled_names >= 100
 }
 
-// Short ranges on and around the pool's numbers, which may overlap.
-fn World.reserve_some(edit self, edit rng: random.Rng, pool: [Int]) {
-  for _ in 0..=rng.below(5) {
-    is_group = rng.below(2) == 0
-    low = (pool[rng.below(pool.size)] + rng.below(7) - 3).clamp(0, 4_294_967_294)
-    high = min(low + rng.below(4), 4_294_967_294)
-    @reservations.push(Reservation { is_group, low, high })
-    @merge_text.add("reserve {noun(is_group)} {low}-{high}\n")
-  }
-}
-
 test "no command puts an account on a reserved number, and none is left on one" with scenarios {
   pool = each(number_pools)
   var tally = Tally {}, stuck = 0, cleared = 0
@@ -590,7 +360,7 @@ test "no command puts an account on a reserved number, and none is left on one" 
     for seed in 0..120 {
       var world = made_up_world(u64(seed), pool), rng = random.new(u64(seed + 1000))
       if world.has_conflicting_pins() { continue }
-      world.reserve_some(edit rng, pool)
+      reserve_some(edit world, edit rng, pool)
       for at in world.namesakes() { world.grant(Wish { at, to: "new{at}" }) }
       in_the_way = world.rows.filter(row => world.is_reserved(row.is_group, row.id))
       pinned = in_the_way.count(row => row.is_pinned)
@@ -689,21 +459,6 @@ test "a rename is refused for just the ticket's reasons, and the rest can be fol
   })
 
   expect refused >= 100 and granted >= 100
-}
-
-// The row on a that has the name of this one on b.
-fn World.twin_of(self, row: Row) -> Size? {
-  if row.server == "a" { return none }
-  @rows.find_where(
-    other => other.server == "a" and other.is_group == row.is_group and other.name == row.name
-  )
-}
-
-// The rows on b whose names are a stranger's on a.
-fn World.namesakes(self) -> List<Size> {
-  List
-    .filled_by(@rows.size, at => Size(at))
-    .filter(at => @twin_of(@rows[at]) is some(twin) and @rows[twin].who != @rows[at].who)
 }
 
 fn World.combined_passwd(self) -> Text {
