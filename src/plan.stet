@@ -7,7 +7,9 @@ import ./intruders { has_intruder }
 import ./merge { Merge }
 import ./numbering { is_short_of_numbers }
 import ./ordering
-import ./renames { Rename, Renames, are_allowed, are_renamed, asked_in, has_new_names }
+import ./proofs/renamed_files
+import ./rename_check { are_allowed }
+import ./renames { Rename, Renames, are_renamed, asked_in, has_new_names }
 import ./renaming
 import ./reserved { Reserved, is_reserved }
 import ./roster { Roster, has_all_named, is_roster_of, lists_everyone }
@@ -176,7 +178,8 @@ pub fn for_merge(take merge: Merge) -> Plan {
   user_renames = Renames.new(merge, :user)
   group_renames = Renames.new(merge, :group)
   refuse_if_any(
-    user_renames.explain(merge, users.accounts) + group_renames.explain(merge, groups.accounts)
+    rename_check.explain(user_renames, merge, users.accounts)
+      + rename_check.explain(group_renames, merge, groups.accounts)
   )
 
   user_steps = user_renames.steps(users.accounts)
@@ -186,14 +189,14 @@ pub fn for_merge(take merge: Merge) -> Plan {
   renames.rename_files(edit merge, user_renames, group_renames)
 
   // The new names were free, so the steps are safe, and the files are still fit to plan.
-  proof renames.new_names_are_free(old_users, loaded, :user)
-  proof renames.new_names_are_free(old_groups, loaded, :group)  // as for the users
+  proof renamed_files.new_names_are_free(old_users, loaded, :user)
+  proof renamed_files.new_names_are_free(old_groups, loaded, :group)  // as for the users
   proof renaming.planned_steps_are_safe(loaded, old_users, old_groups, user_steps, group_steps)
-  proof renames.files_stay_consistent(loaded, merge)
-  proof renames.accounts_still_match(old_users, users.accounts, loaded, merge, :user)
+  proof renamed_files.files_stay_consistent(loaded, merge)
+  proof renamed_files.accounts_still_match(old_users, users.accounts, loaded, merge, :user)
 
   // The groups match their files as the users do.
-  proof renames.accounts_still_match(old_groups, groups.accounts, loaded, merge, :group)
+  proof renamed_files.accounts_still_match(old_groups, groups.accounts, loaded, merge, :group)
   prove is_renamed_roster(users.accounts, loaded, :user)
   prove is_renamed_roster(groups.accounts, loaded, :group)
 

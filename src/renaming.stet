@@ -5,7 +5,9 @@
 // ones.
 import ./ids { Account, Kind, Server }
 import ./merge { Merge }
-import ./renames { Rename, are_free, are_steps_for, asked_in, lists_name, new_name }
+import ./proofs/renamed_files { are_free }
+import ./rename_check { lists_name }
+import ./renames { Rename, are_steps_for, asked_in, new_name }
 import ./roster { lists_everyone }
 
 // What a name on a server has become once the first `done` steps have been taken.

@@ -1,5 +1,9 @@
 // Shows that the files are still fit to plan, once they have their new names.
-part of renames
+import ../ids { Account, Kind, Server }
+import ../merge { Merge }
+import ../rename_check { are_allowed, lists_name }
+import ../renames { are_renamed, asked_in, has_new_names, new_name }
+import ../roster { lists_everyone }
 
 // Each new name is given once, and its server's files don't have it yet.
 pub spec fn are_free(merge: Merge, kind: Kind) -> Bool {
