@@ -4,7 +4,7 @@ part proofs/combined
 import ./account_file { Entry }
 import ./ids { Id, Kind, Server, refuse_if_any }
 import ./intruders { is_member }
-import ./membership { combining_lets_nobody_in, ends_with_gid, has_gid }
+import ./proofs/membership { combining_lets_nobody_in, ends_with_gid, has_gid }
 import ./merge { Machine }
 import ./plan { Plan }
 import ./roster

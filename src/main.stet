@@ -9,10 +9,10 @@ import printf
 import ./account_file
 import ./combined
 import ./ids { Kind, Refusal }
-import ./membership
+import ./proofs/membership
 import ./merge
 import ./plan
-import ./renaming
+import ./proofs/rename_steps
 import ./report
 
 // Plans a safe order for changing user and group IDs when two servers are merged. FOLDER has
@@ -47,7 +47,7 @@ claim before report.render(made) { membership.combining_lets_nobody_in(made.merg
 
 // Its renames never give two accounts one name, or change whom a list names.
 claim before report.render(made) {
-  any merge.load returned loaded { renaming.is_safe(loaded, made.renames) }
+  any merge.load returned loaded { rename_steps.is_safe(loaded, made.renames) }
 }
 
 // No account ends on a reserved number or borrows one, in the plan or behind a combined file.
@@ -62,7 +62,7 @@ claim before combined.files(made) {
 // A file is only printed from a merged server in which nobody loses a group or gains one.
 claim before combined.files(made) {
   any merge.load returned loaded {
-    made.is_for(loaded) and renaming.is_safe(loaded, made.renames)
+    made.is_for(loaded) and rename_steps.is_safe(loaded, made.renames)
   }
 }
 

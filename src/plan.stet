@@ -10,7 +10,7 @@ import ./ordering
 import ./proofs/renamed_files
 import ./rename_check { are_allowed }
 import ./renames { Rename, Renames, are_renamed, asked_in, has_new_names }
-import ./renaming
+import ./proofs/rename_steps
 import ./reserved { Reserved, is_reserved }
 import ./roster { Roster, has_all_named, is_roster_of, lists_everyone }
 import ./safety { SafePlan, can_be_taken, ends_at, id_after }
@@ -138,7 +138,7 @@ pub proof fn room_rules_out_a_shortage(
 pub fn for_merge(take merge: Merge) -> Plan {
   proved require merge.is_consistent()
   claim if succeeds { result.is_for(old merge) and result.covers(result.merge) }
-  claim if succeeds { renaming.is_safe(old merge, result.renames) }
+  claim if succeeds { rename_steps.is_safe(old merge, result.renames) }
   claim if succeeds { result.keeps_reserved_clear(old merge) }
   claim if succeeds {
     not has_intruder(result.merge, result.users.accounts, result.groups.accounts)
@@ -191,7 +191,7 @@ pub fn for_merge(take merge: Merge) -> Plan {
   // The new names were free, so the steps are safe, and the files are still fit to plan.
   proof renamed_files.new_names_are_free(old_users, loaded, :user)
   proof renamed_files.new_names_are_free(old_groups, loaded, :group)  // as for the users
-  proof renaming.planned_steps_are_safe(loaded, old_users, old_groups, user_steps, group_steps)
+  proof rename_steps.planned_steps_are_safe(loaded, old_users, old_groups, user_steps, group_steps)
   proof renamed_files.files_stay_consistent(loaded, merge)
   proof renamed_files.accounts_still_match(old_users, users.accounts, loaded, merge, :user)
 

@@ -2,13 +2,13 @@
 //
 // A group's step is taken to do what groupmod does: its primary members follow it to the new
 // number, and its list of names stays as it is. test/real_tools.sh tries that on the real one.
-import ./account_file { Entry }
-import ./ids { Account, Server, Step }
-import ./intruders { has_intruder, is_in, is_member }
-import ./merge { Machine, Merge }
-import ./plan { Plan }
-import ./roster { lists_everyone, stands_for }
-import ./safety { SafePlan, id_after, number_after }
+import ../account_file { Entry }
+import ../ids { Account, Server, Step }
+import ../intruders { has_intruder, is_in, is_member }
+import ../merge { Machine, Merge }
+import ../plan { Plan }
+import ../roster { lists_everyone, stands_for }
+import ../safety { SafePlan, id_after, number_after }
 
 // Logging in gives the user this GID, once the first `done` of the groups' steps have been taken.
 pub spec fn has_gid(

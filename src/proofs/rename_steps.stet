@@ -3,12 +3,12 @@
 // A step is taken to do what usermod -l or groupmod -n does: it replaces a name in its server's
 // file, and a user's in that server's member lists too. test/renames.sh tries that on the real
 // ones.
-import ./ids { Account, Kind, Server }
-import ./merge { Merge }
-import ./proofs/renamed_files { are_free }
-import ./rename_check { lists_name }
-import ./renames { Rename, are_steps_for, asked_in, new_name }
-import ./roster { lists_everyone }
+import ../ids { Account, Kind, Server }
+import ../merge { Merge }
+import ./renamed_files { are_free }
+import ../rename_check { lists_name }
+import ../renames { Rename, are_steps_for, asked_in, new_name }
+import ../roster { lists_everyone }
 
 // What a name on a server has become once the first `done` steps have been taken.
 spec fn name_after(kind: Kind, server: Server, name: Text, steps: [Rename], done: Int) -> Text {
