@@ -1,4 +1,6 @@
 // Explains each of merge.txt's renames that can't be made.
+part proofs/name_clashes
+
 import ./account_file { is_account_name, spaced_members }
 import ./ids { Account, Kind, Server }
 import ./merge { Machine, Merge }
@@ -10,6 +12,8 @@ pub spec fn lists_name(machine: Machine, name: Text) -> Bool {
 }
 
 spec fn lists_after_space(machine: Machine, name: Text) -> Bool {
+  opaque
+
   any group in machine.groups { spaced_members(group).has(name) }
 }
 
@@ -47,30 +51,13 @@ pub fn explain(renames: Renames, merge: Merge, accounts: [Account]) -> List<Text
   claim result.is_empty() == are_allowed(renames.asked, accounts, merge, renames.kind)
 
   if renames.asked.is_empty() { return [] }
-  names = names_in_use(renames, merge, accounts)
-  prove if every rename in renames.asked {
-    not names.renamed_twice.has((rename.server, rename.from))
-  } {
-    names.renamed_twice.is_empty()
-  } by {
-    prove if names.renamed_twice.keys().first() is some(name) { names.renamed_twice.has(name) }
-  }
+  names = [
+    names_in_use(:first, renames, merge, accounts),
+    names_in_use(:second, renames, merge, accounts),
+  ]
 
-  prove if every rename in renames.asked { not names.given_twice.has((rename.server, rename.to)) } {
-    names.given_twice.is_empty()
-  } by {
-    prove if names.given_twice.keys().first() is some(name) { names.given_twice.has(name) }
-  }
-
-  prove if are_allowed(renames.asked, accounts, merge, renames.kind) {
-    every rename in renames.asked { not names.spaced_lines[Int(rename.server)].has(rename.from) }
-  }
-
-  prove if are_allowed(renames.asked, accounts, merge, renames.kind) {
-    names.renamed_twice.is_empty() and names.given_twice.is_empty()
-  }
-
-  renames.asked.filter_map(rename => problem(merge, rename, try names.objection_to(rename)))
+  proof clashes_are_the_reasons(names, renames.asked, accounts, merge, renames.kind)
+  renames.asked.filter_map(rename => problem(merge, rename, try objection_to(rename, names)))
 }
 
 type Objection =
@@ -82,111 +69,79 @@ type Objection =
   | namesake
   | spaced(group_line: Int)
 
-// The names on each server that a rename could clash with.
+// The names on one server that a rename could clash with.
 data NamesInUse {
-  renamed_twice: Set<(Server, Text)>,
-  given_twice: Set<(Server, Text)>,
-  members: [Set<Text>; 2],
-  spaced_lines: [Map<Text, Int>; 2],
-  owners: Map<(Server, Text), Size>,
-  final_holders: Map<(Server, Text), Holder>,
+  renamed_twice: Set<Text>,
+  given_twice: Set<Text>,
+  members: Set<Text>,
+  spaced_lines: Map<Text, Int>,
+  owners: Map<Text, Size>,
+  final_holders: Map<Text, Holder>,
 }
 
 // Who would end with a name. It's only several owners if some rename is refused.
 type Holder = owner(Size) | several
 
-spec fn NamesInUse.describes(
-  self,
-  asked: [Rename],
-  accounts: [Account],
-  merge: Merge,
-  kind: Kind,
-) -> Bool {
-  (every name in @renamed_twice {
-    any rename in asked { (rename.server, rename.from) == name }
-  })
-    and @renamed_twice.is_empty() == asked.all_distinct(rename => (rename.server, rename.from))
-    and (every name in @given_twice {
-      any rename in asked { (rename.server, rename.to) == name }
-    })
-    and @given_twice.is_empty() == asked.all_distinct(rename => (rename.server, rename.to))
-    and (every rename in asked {
-      @members[Int(rename.server)].has(rename.to)
-        == (kind is :user and lists_name(merge.machine(rename.server), rename.to))
-    })
-    and (every rename in asked {
-      @spaced_lines[Int(rename.server)].has(rename.from)
-        == (kind is :user and lists_after_space(merge.machine(rename.server), rename.from))
-    })
-    and (every rename in asked {
-      @owners.has((rename.server, rename.to)) == has_account(accounts, rename.server, rename.to)
-    })
-    and every rename in asked {
-      if @owners.get((rename.server, rename.from)) is some(owner) {
-        (@final_holders.get((rename.server.other(), rename.to)) is some(holder)
-            and holder != :owner(owner))
-          == makes_namesakes(rename, asked, accounts)
-      }
-    }
-}
-
-fn names_in_use(renames: Renames, merge: Merge, accounts: [Account]) -> NamesInUse {
+fn names_in_use(server: Server, renames: Renames, merge: Merge, accounts: [Account]) -> NamesInUse {
   proved require accounts.all_distinct(account => (account.server, account.name))
-  claim result.describes(renames.asked, accounts, merge, renames.kind)
+  claim result.describes(server, renames.asked, accounts, merge, renames.kind)
 
+  machine = merge.machine(server)
   NamesInUse {
-    renamed_twice: repeated(renames.asked.map(rename => (rename.server, rename.from))),
-    given_twice: repeated(renames.asked.map(rename => (rename.server, rename.to))),
-    members: if renames.kind is :user {
-      [listed_names(merge.machines[0]), listed_names(merge.machines[1])]
-    } else {
-      [Set(), Set()]
-    },
-    spaced_lines: if renames.kind is :user {
-      [first_spaced_lines(merge.machines[0]), first_spaced_lines(merge.machines[1])]
-    } else {
-      [Map(), Map()]
-    },
-    owners: Map.of(accounts, account => ((account.server, account.name), account.owner)),
-    final_holders: final_holders(renames, accounts),
+    renamed_twice: repeated(server, renames.asked, rename => rename.from),
+    given_twice: repeated(server, renames.asked, rename => rename.to),
+    members: if renames.kind is :user { listed_names(machine) } else { Set() },
+    spaced_lines: if renames.kind is :user { first_spaced_lines(machine) } else { Map() },
+    owners: owners_by_name(server, accounts),
+    final_holders: final_holders(server, renames, accounts),
   }
 }
 
-fn final_holders(renames: Renames, accounts: [Account]) -> Map<(Server, Text), Holder> {
-  claim every name: (Server, Text) {
-    every owner: Size {
-      (result.get(name) is some(holder) and holder != :owner(owner)) == any account in accounts {
-        account.server == name.0
-          and new_name(account.server, account.name, renames.asked) == name.1
-          and account.owner != owner
-      }
-    }
+fn repeated(server: Server, asked: [Rename], name_in: fn(Rename) -> Text) -> Set<Text> {
+  claim every name: Text {
+    result.has(name) == is_repeated(name, server, asked, name_in)
   }
 
-  var holders = Map<(Server, Text), Holder>()
+  var seen = Set<Text>(), again = Set<Text>()
+  for at, rename in asked {
+    invariant every name: Text {
+      seen.has(name) == any earlier in 0..at {
+        asked[earlier].server == server and name_in(asked[earlier]) == name
+      }
+    }
+
+    if rename.server != server { continue }
+    name = name_in(rename)
+    if seen.has(name) { again.add(name) } else { seen.add(name) }
+  }
+
+  again
+}
+
+fn owners_by_name(server: Server, accounts: [Account]) -> Map<Text, Size> {
+  proved require accounts.all_distinct(account => (account.server, account.name))
+  claim are_owners(result, server, accounts)
+
+  var owners = Map<Text, Size>()
   for account in accounts {
-    name = (account.server, renames.final_name(account.server, account.name))
+    if account.server == server { owners[account.name] = account.owner }
+  }
+
+  owners
+}
+
+fn final_holders(server: Server, renames: Renames, accounts: [Account]) -> Map<Text, Holder> {
+  claim are_final_holders(result, server, renames.asked, accounts)
+
+  var holders = Map<Text, Holder>()
+  for account in accounts {
+    if account.server != server { continue }
+    name = renames.final_name(server, account.name)
     edit holder = holders.get_or_insert(name, :owner(account.owner))
     if holder != :owner(account.owner) { holder = :several }
   }
 
   holders
-}
-
-fn repeated(names: [(Server, Text)]) -> Set<(Server, Text)> {
-  claim every name in result { names.has(name) }
-  claim result.is_empty() == names.all_distinct(name => name)
-
-  var seen = Set<(Server, Text)>(), again = Set<(Server, Text)>()
-  for at, name in names {
-    invariant every key: (Server, Text) {
-      seen.has(key) == any earlier in 0..at { names[earlier] == key }
-    }
-
-    if seen.has(name) { again.add(name) } else { seen.add(name) }
-  }
-
-  again
 }
 
 fn listed_names(machine: Machine) -> Set<Text> {
@@ -213,20 +168,22 @@ fn first_spaced_lines(machine: Machine) -> Map<Text, Int> {
 }
 
 // A name isn't free even if its account is renamed too, so the steps are safe in any order.
-fn NamesInUse.objection_to(self, rename: Rename) -> Objection? {
-  old_name = (rename.server, rename.from)
-  wanted = (rename.server, rename.to)
-  if @renamed_twice.has(old_name) { return :twice }
+fn objection_to(rename: Rename, names: [NamesInUse; 2]) -> Objection? {
+  claim (result is none) == is_clear(rename, names)
+
+  here = names[Int(rename.server)]
+  there = names[Int(rename.server.other())]
+  if here.renamed_twice.has(rename.from) { return :twice }
   if not is_account_name(rename.to) { return :bad_name }
-  if @owners.has(wanted) { return :taken }
-  if @given_twice.has(wanted) { return :given_twice }
-  if @members[Int(rename.server)].has(rename.to) { return :listed }
-  if @final_holders.get((rename.server.other(), rename.to)) is some(holder)
-      and holder != :owner(@owners[old_name]) {
+  if here.owners.has(rename.to) { return :taken }
+  if here.given_twice.has(rename.to) { return :given_twice }
+  if here.members.has(rename.to) { return :listed }
+  if there.final_holders.get(rename.to) is some(holder)
+      and holder != :owner(here.owners[rename.from]) {
     return :namesake
   }
 
-  :spaced(try @spaced_lines[Int(rename.server)].get(rename.from))
+  :spaced(try here.spaced_lines.get(rename.from))
 }
 
 fn problem(merge: Merge, rename: Rename, objection: Objection) -> Text {
