@@ -46,7 +46,7 @@ spec fn takes_no_group(merged: Machine, plan: Plan) -> Bool {
 spec fn gives_no_group(merged: Machine, plan: Plan) -> Bool {
   every user in merged.users {
     every gid: Id {
-      if is_member(user.name, gid, merged) { ends_with_gid(user.id, gid, plan.merge, plan) }
+      if is_member(user.name, gid, merged) { ends_with_gid(user.id, gid, plan) }
     }
   }
 }
@@ -62,7 +62,7 @@ pub spec fn harms_nobody(merged: Machine, plan: Plan) -> Bool {
 }
 
 pub fn files(plan: Plan) -> Machine {
-  proved require plan.covers(plan.merge), combining_lets_nobody_in(plan.merge, plan)
+  proved require plan.covers_its_files(), combining_lets_nobody_in(plan)
   claim fails == (has_namesakes(plan.users.accounts) or has_namesakes(plan.groups.accounts))
   claim if succeeds { harms_nobody(result, plan) }
 

@@ -42,8 +42,8 @@ claim before io.write_stdout(printed) {
 claim never uses Stdout except [io.write_stdout, cli.read, cli.report]
 
 // With that plan, everyone ends up in the groups they started in, and in no others.
-claim before report.render(made) { membership.is_kept(made.merge, made) }
-claim before report.render(made) { membership.combining_lets_nobody_in(made.merge, made) }
+claim before report.render(made) { membership.is_kept(made) }
+claim before report.render(made) { membership.combining_lets_nobody_in(made) }
 
 // Its renames never give two accounts one name, or change whom a list names.
 claim before report.render(made) {
@@ -66,7 +66,7 @@ claim before combined.files(made) {
   }
 }
 
-claim before combined.files(made) { membership.is_kept(made.merge, made) }
+claim before combined.files(made) { membership.is_kept(made) }
 
 claim before account_file.write(kind, entries) {
   any combined.files(made) returned merged {
@@ -76,8 +76,8 @@ claim before account_file.write(kind, entries) {
 
 fn output_for(folder: Path, wanted: CombinedFile?) -> List<u8> {
   made = plan.for_merge(merge.load(folder))
-  proof membership.everyone_keeps_their_groups(made.merge, made)
-  proof membership.nobody_is_let_in(made.merge, made)
+  proof membership.everyone_keeps_their_groups(made)
+  proof membership.nobody_is_let_in(made)
   if wanted is some(file) {
     return account_file.write(file.kind, combined.files(made).entries(file.kind))
   }

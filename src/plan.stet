@@ -54,11 +54,11 @@ pub spec fn Plan.is_for(self, loaded: Merge) -> Bool {
     and has_new_names(loaded, @merge)
 }
 
-// The plan's accounts are those of these files.
-pub spec fn Plan.covers(self, merge: Merge) -> Bool {
-  merge.is_consistent()
-    and lists_everyone(@users.accounts, merge, :user)
-    and lists_everyone(@groups.accounts, merge, :group)
+// The plan's accounts are those of its files.
+pub spec fn Plan.covers_its_files(self) -> Bool {
+  @merge.is_consistent()
+    and lists_everyone(@users.accounts, @merge, :user)
+    and lists_everyone(@groups.accounts, @merge, :group)
 }
 
 // No account ends on a reserved number, and no step leads to one.
@@ -137,7 +137,7 @@ pub proof fn room_rules_out_a_shortage(
 
 pub fn for_merge(take merge: Merge) -> Plan {
   proved require merge.is_consistent()
-  claim if succeeds { result.is_for(old merge) and result.covers(result.merge) }
+  claim if succeeds { result.is_for(old merge) and result.covers_its_files() }
   claim if succeeds { rename_steps.is_safe(old merge, result.renames) }
   claim if succeeds { result.keeps_reserved_clear(old merge) }
   claim if succeeds {

@@ -1,6 +1,5 @@
 // Finds the people whose primary group on one server isn't their primary group on the other.
 import ./ids { Account, Id, Server }
-import ./merge { Merge }
 import ./plan { Plan }
 import ./safety { SafePlan }
 
@@ -11,10 +10,10 @@ pub data Login { name: Str, person: Size, group_name: Str, group: Size }
 pub data Mismatch { first: Login, second: Login }
 
 // One of the person's accounts on this server has this group as its primary one.
-spec fn has_primary(person: Size, group: Size, server: Server, merge: Merge, plan: Plan) -> Bool {
+spec fn has_primary(person: Size, group: Size, server: Server, plan: Plan) -> Bool {
   opaque
 
-  any entry in merge.machine(server).users {
+  any entry in plan.merge.machine(server).users {
     is_owner(person, server, entry.id, plan.users)
       and entry.primary_gid is some(gid)
       and is_owner(group, server, gid, plan.groups)
@@ -27,27 +26,27 @@ spec fn is_owner(owner: Size, server: Server, id: Id, plan: SafePlan) -> Bool {
   }
 }
 
-pub fn mismatches(merge: Merge, plan: Plan) -> List<Mismatch> {
+pub fn mismatches(plan: Plan) -> List<Mismatch> {
   // There's one for each person whose primary groups differ, and none for anybody else.
   claim result.all_distinct(mismatch => mismatch.first.person)
   claim every person: Size {
     (any mismatch in result { mismatch.first.person == person }) == any here: Size {
       any there: Size {
         here != there
-          and has_primary(person, here, :first, merge, plan)
-          and has_primary(person, there, :second, merge, plan)
+          and has_primary(person, here, :first, plan)
+          and has_primary(person, there, :second, plan)
       }
     }
   }
 
-  first_mismatches(logins_on(:first, merge, plan), logins_on(:second, merge, plan))
+  first_mismatches(logins_on(:first, plan), logins_on(:second, plan))
 }
 
-fn logins_on(server: Server, merge: Merge, plan: Plan) -> List<Login> {
-  claim every login in result { has_primary(login.person, login.group, server, merge, plan) }
+fn logins_on(server: Server, plan: Plan) -> List<Login> {
+  claim every login in result { has_primary(login.person, login.group, server, plan) }
   claim every person: Size {
     every group: Size {
-      if has_primary(person, group, server, merge, plan) {
+      if has_primary(person, group, server, plan) {
         any login in result { login.person == person and login.group == group }
       }
     }
@@ -56,7 +55,7 @@ fn logins_on(server: Server, merge: Merge, plan: Plan) -> List<Login> {
   users = first_with_each_id(server, plan.users)
   groups = first_with_each_id(server, plan.groups)
   var logins = List<Login>()
-  entries = merge.machine(server).users
+  entries = plan.merge.machine(server).users
   for at, entry in entries {
     invariant every done in entries[..at] {
       if done.primary_gid is some(gid) {

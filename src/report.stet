@@ -2,7 +2,6 @@
 import shlex
 import unicode
 import ./ids { Account, Id, Kind, Server, Step }
-import ./merge { Merge }
 import ./plan { Plan }
 import ./renames { Rename }
 import ./safety { SafePlan }
@@ -26,21 +25,21 @@ const how_to_follow = """
 const after_renames = "  - A rename leaves home folders, crontabs and sudoers to you.\n"
 
 pub fn render(plan: Plan) -> Text {
-  merge = plan.merge
-  var sections: List<Text> = [summary(merge, plan)]
+  var sections: List<Text> = [summary(plan)]
   to_check = warnings.find(plan).map(warning => "  - {warning}\n")
   if not to_check.is_empty() { sections.push("Check these first\n{to_check.join("")}") }
-  for kind in Kind.all { sections.push(final_numbers(merge, kind, plan.of(kind))) }
+  for kind in Kind.all { sections.push(final_numbers(kind, plan)) }
   has_renames = not plan.renames.is_empty()
   if has_renames or Kind.all.any(kind => not plan.of(kind).steps.is_empty()) {
     sections.push("{how_to_follow}\n{if has_renames { after_renames } else { "" }}")
-    for server in Server.all { sections.push(steps_section(merge, server, plan)) }
+    for server in Server.all { sections.push(steps_section(server, plan)) }
   }
 
   sections.join("\n")
 }
 
-fn summary(merge: Merge, plan: Plan) -> Text {
+fn summary(plan: Plan) -> Text {
+  merge = plan.merge
   var text = "Renumbering plan for {merge.machine(:first).name} and {merge.machine(:second).name}\n"
   for server in Server.all {
     moving = Kind.all.map(kind => count_moving(kind, server, plan.of(kind))).join(" and ")
@@ -60,11 +59,13 @@ fn count_moving(kind: Kind, server: Server, plan: SafePlan) -> Text {
   "{moving.with_commas()} of {accounts.size.with_noun(kind.name)}"
 }
 
-fn final_numbers(merge: Merge, kind: Kind, plan: SafePlan) -> Text {
+fn final_numbers(kind: Kind, plan: Plan) -> Text {
+  merge = plan.merge
   var rows: List<List<Text>> = [
     ["  {kind.id_name}", merge.machine(:first).name, merge.machine(:second).name],
   ]
-  by_final_id = plan.accounts.group_by(account => plan.final_ids[account.owner])
+  final_ids = plan.of(kind).final_ids
+  by_final_id = plan.of(kind).accounts.group_by(account => final_ids[account.owner])
   for id in by_final_id.keys().sorted() {
     cells = Server.all.map(server => {
       table_cell(by_final_id[id].filter(account => account.server == server), id)
@@ -105,8 +106,8 @@ fn table_cell(accounts: [Account], final_id: Id) -> Text {
   if accounts.any(account => account.is_pinned) { "{names} (pinned)" } else { names }
 }
 
-fn steps_section(merge: Merge, server: Server, plan: Plan) -> Text {
-  var text = "Steps on {merge.machine(server).name}\n", next_number = 1
+fn steps_section(server: Server, plan: Plan) -> Text {
+  var text = "Steps on {plan.merge.machine(server).name}\n", next_number = 1
   for rename in plan.renames {
     if rename.server != server { continue }
     text.add("  {next_number}. Rename {rename.kind.name} {rename.from} to {rename.to}\n")

@@ -6,9 +6,9 @@ import ./primary_groups { Mismatch }
 
 pub fn find(plan: Plan) -> List<Text> {
   merge = plan.merge
-  Kind.all.flat_map(kind => namesake_warnings(merge, kind, plan.of(kind).accounts))
+  Kind.all.flat_map(kind => namesake_warnings(plan, kind))
     + Server.all.flat_map(server => unknown_members(merge, server))
-    + primary_groups.mismatches(merge, plan).map(mismatch => two_primary_groups(merge, mismatch))
+    + primary_groups.mismatches(plan).map(mismatch => two_primary_groups(merge, mismatch))
 }
 
 pub spec fn has_namesakes(accounts: [Account]) -> Bool {
@@ -40,9 +40,11 @@ pub fn namesakes(accounts: [Account]) -> List<(Account, Account)> {
 }
 
 // These may be a line that's missing from merge.txt.
-fn namesake_warnings(merge: Merge, kind: Kind, accounts: [Account]) -> List<Text> {
-  namesakes(accounts).map(((a, b)) => {
-    "{merge.label(a)} and {merge.label(b)} are planned as different {kind.name}s. "
+fn namesake_warnings(plan: Plan, kind: Kind) -> List<Text> {
+  namesakes(plan.of(kind).accounts).map(((a, b)) => {
+    first = plan.merge.label(a)
+    second = plan.merge.label(b)
+    "{first} and {second} are planned as different {kind.name}s. "
       + "Rename one, or add \"common {kind.name} {a.name}\" to merge.txt."
   })
 }

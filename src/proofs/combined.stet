@@ -92,7 +92,7 @@ spec fn is_final(name: Text, id: Id, plan: SafePlan) -> Bool {
 }
 
 proof fn can_be_joined(plan: Plan, first: Machine, second: Machine) {
-  require plan.covers(plan.merge),
+  require plan.covers_its_files(),
     is_renumbered(first, plan, :first),
     is_renumbered(second, plan, :second)
   require not has_namesakes(plan.users.accounts), not has_namesakes(plan.groups.accounts)
@@ -110,10 +110,10 @@ proof fn renumbering_gives_no_group(
   uid: Id,
   gid: Id,
 ) {
-  require plan.covers(plan.merge), combining_lets_nobody_in(plan.merge, plan)
+  require plan.covers_its_files(), combining_lets_nobody_in(plan)
   require not has_namesakes(plan.users.accounts), is_renumbered(after, plan, server)
   require is_final(login, uid, plan.users)
-  claim if is_member(login, gid, after) { ends_with_gid(uid, gid, plan.merge, plan) }
+  claim if is_member(login, gid, after) { ends_with_gid(uid, gid, plan) }
 
   prove every user in plan.merge.machine(server).users {
     if user.name == login { final_id(server, user.id, plan.users) == uid }
@@ -121,7 +121,7 @@ proof fn renumbering_gives_no_group(
 }
 
 proof fn joining_harms_nobody(plan: Plan, first: Machine, second: Machine, merged: Machine) {
-  require plan.covers(plan.merge), combining_lets_nobody_in(plan.merge, plan)
+  require plan.covers_its_files(), combining_lets_nobody_in(plan)
   require is_renumbered(first, plan, :first), is_renumbered(second, plan, :second)
   require not has_namesakes(plan.users.accounts), is_join(merged, first, second)
   require are_final(first.users, second.users, plan.users)
@@ -132,7 +132,7 @@ proof fn joining_harms_nobody(plan: Plan, first: Machine, second: Machine, merge
 
   prove every user in merged.users {
     every gid: Id {
-      if is_member(user.name, gid, merged) { ends_with_gid(user.id, gid, plan.merge, plan) }
+      if is_member(user.name, gid, merged) { ends_with_gid(user.id, gid, plan) }
     }
   } by {
     // The GID comes from one server's files or the other's.

@@ -5,7 +5,7 @@
 import ../account_file { Entry }
 import ../ids { Account, Server, Step }
 import ../intruders { has_intruder, is_in, is_member }
-import ../merge { Machine, Merge }
+import ../merge { Machine }
 import ../plan { Plan }
 import ../roster { lists_everyone, stands_for }
 import ../safety { SafePlan, id_after, number_after }
@@ -60,17 +60,17 @@ pub spec fn joins_only_same_groups(machine: Machine, server: Server, plan: SafeP
   }
 }
 
-pub spec fn is_kept(merge: Merge, plan: Plan) -> Bool {
+pub spec fn is_kept(plan: Plan) -> Bool {
   every server: Server {
-    keeps_groups(merge.machine(server), server, plan.groups)
-      and joins_only_same_groups(merge.machine(server), server, plan.groups)
+    keeps_groups(plan.merge.machine(server), server, plan.groups)
+      and joins_only_same_groups(plan.merge.machine(server), server, plan.groups)
   }
 }
 
 // At the end, logging in to one of the two servers gives this UID this GID.
-pub spec fn ends_with_gid(uid: Int, gid: Int, merge: Merge, plan: Plan) -> Bool {
+pub spec fn ends_with_gid(uid: Int, gid: Int, plan: Plan) -> Bool {
   any server: Server {
-    machine = merge.machine(server)
+    machine = plan.merge.machine(server)
     any user in machine.users {
       number_after(server, user.id, plan.users.steps, plan.users.steps.size) == uid
         and has_gid(user, gid, machine.groups, server, plan.groups.steps, plan.groups.steps.size)
@@ -80,25 +80,25 @@ pub spec fn ends_with_gid(uid: Int, gid: Int, merge: Merge, plan: Plan) -> Bool 
 
 // Once the files are combined, a list lets in each user of either server who has one of its names.
 // That gives no UID a GID that it didn't have anyway.
-pub spec fn combining_lets_nobody_in(merge: Merge, plan: Plan) -> Bool {
+pub spec fn combining_lets_nobody_in(plan: Plan) -> Bool {
   every server: Server {
-    every group in merge.machine(server).groups {
+    every group in plan.merge.machine(server).groups {
       gid = number_after(server, group.id, plan.groups.steps, plan.groups.steps.size)
       every user in plan.users.accounts {
         if group.members.has(user.name) {
-          ends_with_gid(id_after(user, plan.users.steps, plan.users.steps.size), gid, merge, plan)
+          ends_with_gid(id_after(user, plan.users.steps, plan.users.steps.size), gid, plan)
         }
       }
     }
   }
 }
 
-pub proof fn everyone_keeps_their_groups(merge: Merge, plan: Plan) {
-  require plan.covers(merge)
-  claim is_kept(merge, plan)
+pub proof fn everyone_keeps_their_groups(plan: Plan) {
+  require plan.covers_its_files()
+  claim is_kept(plan)
 
-  on_one_server(merge.machines[0], :first, plan.groups)
-  on_one_server(merge.machines[1], :second, plan.groups)
+  on_one_server(plan.merge.machines[0], :first, plan.groups)
+  on_one_server(plan.merge.machines[1], :second, plan.groups)
 }
 
 proof fn on_one_server(machine: Machine, server: Server, plan: SafePlan) {
@@ -111,13 +111,13 @@ proof fn on_one_server(machine: Machine, server: Server, plan: SafePlan) {
   claim joins_only_same_groups(machine, server, plan)
 }
 
-pub proof fn nobody_is_let_in(merge: Merge, plan: Plan) {
-  require plan.covers(merge)
-  require not has_intruder(merge, plan.users.accounts, plan.groups.accounts)
-  claim combining_lets_nobody_in(merge, plan)
+pub proof fn nobody_is_let_in(plan: Plan) {
+  require plan.covers_its_files()
+  require not has_intruder(plan.merge, plan.users.accounts, plan.groups.accounts)
+  claim combining_lets_nobody_in(plan)
 
-  roster.has_just_the_entries(plan.users.accounts, merge, :user)  // as for the groups
-  roster.has_just_the_entries(plan.groups.accounts, merge, :group)
+  roster.has_just_the_entries(plan.users.accounts, plan.merge, :user)  // as for the groups
+  roster.has_just_the_entries(plan.groups.accounts, plan.merge, :group)
   users = plan.users.accounts
   groups = plan.groups.accounts
 
@@ -125,11 +125,10 @@ pub proof fn nobody_is_let_in(merge: Merge, plan: Plan) {
   prove every user in users {
     every group in groups {
       if user.server == group.server
-          and is_member(user.name, group.id, merge.machine(user.server)) {
+          and is_member(user.name, group.id, plan.merge.machine(user.server)) {
         ends_with_gid(
           id_after(user, plan.users.steps, plan.users.steps.size),
           id_after(group, plan.groups.steps, plan.groups.steps.size),
-          merge,
           plan,
         )
       }
@@ -139,11 +138,10 @@ pub proof fn nobody_is_let_in(merge: Merge, plan: Plan) {
   // A person ends with one UID and a group with one GID, so any of their accounts will do.
   prove every user in users {
     every group in groups {
-      if is_in(user.owner, group.owner, merge, users, groups) {
+      if is_in(user.owner, group.owner, plan.merge, users, groups) {
         ends_with_gid(
           id_after(user, plan.users.steps, plan.users.steps.size),
           id_after(group, plan.groups.steps, plan.groups.steps.size),
-          merge,
           plan,
         )
       }
@@ -153,8 +151,8 @@ pub proof fn nobody_is_let_in(merge: Merge, plan: Plan) {
   // And whoever has a listed name is in the group already, whichever server they're on.
   prove every user in users {
     every group in groups {
-      if intruders.is_listed(user.name, group.id, merge.machine(group.server)) {
-        is_in(user.owner, group.owner, merge, users, groups)
+      if intruders.is_listed(user.name, group.id, plan.merge.machine(group.server)) {
+        is_in(user.owner, group.owner, plan.merge, users, groups)
       }
     }
   }
