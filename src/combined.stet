@@ -31,7 +31,7 @@ spec fn has_just_the_accounts(entries: [Entry], plan: SafePlan) -> Bool {
 spec fn takes_no_group(merged: Machine, plan: Plan) -> Bool {
   steps = plan.groups.steps
   every server: Server {
-    machine = plan.merge.machine(server)
+    machine = plan.machines.of(server)
     every user in machine.users {
       every gid: Id {
         if has_gid(user, gid, machine.groups, server, steps, steps.size) {
@@ -80,8 +80,8 @@ fn shared_names(plan: Plan, kind: Kind) -> List<Text> {
   claim result.is_empty() == not has_namesakes(plan.of(kind).accounts)
 
   namesakes(plan.of(kind).accounts).map(((a, b)) => {
-    first = plan.merge.label(a)
-    second = plan.merge.label(b)
+    first = plan.machines.label(a)
+    second = plan.machines.label(b)
     "{first} and {second} are different {kind.name}s with one name. If they're the same, add "
       + "\"common {kind.name} {a.name}\" to merge.txt. If not, add \"rename {kind.name} {second} NEW\". "
       + "Either line changes the plan, so make a new one and follow it first. "
@@ -95,7 +95,7 @@ fn renumbered(plan: Plan, server: Server) -> Machine {
 
   uids = final_ids(plan.users, server)
   gids = final_ids(plan.groups, server)
-  machine = plan.merge.machine(server)
+  machine = plan.machines.of(server)
   Machine {
     name: machine.name,
     users: machine.users.map(user => {

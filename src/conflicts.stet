@@ -1,7 +1,7 @@
 // Explains what makes a roster impossible to plan. If there's nothing, there's a plan unless the
 // free numbers run out.
 import ./ids { Account, Id, Kind, Server, are_at_odds, is_free_of_conflicts }
-import ./merge { Merge }
+import ./merge { Machines }
 import ./roster { Roster }
 import ./safety { SafePlan }
 
@@ -10,12 +10,12 @@ pub proof fn conflicts_rule_out_every_plan(plan: SafePlan) {
   claim is_free_of_conflicts(plan.accounts)
 }
 
-pub fn explain(merge: Merge, roster: Roster) -> List<Text> {
+pub fn explain(machines: Machines, roster: Roster) -> List<Text> {
   claim result.is_empty()
     == (is_free_of_conflicts(roster.accounts) and not roster.reserved.has_a_pin(roster.accounts))
 
   kind = roster.kind
-  parties = List.filled_by(roster.accounts.size, at => party_at(merge, roster, at))
+  parties = List.filled_by(roster.accounts.size, at => party_at(machines, roster, at))
   on_one_server = Server.all.flat_map(server => {
     clashes_among(roster, account => account.server == server).map(clash => match clash {
       :two_owners(a, b) => already_shared(kind, parties[a], parties[b])
@@ -95,9 +95,9 @@ fn clashes_among(roster: Roster, is_included: fn(Account) -> Bool) -> List<Clash
 // What a message says about an account. A pin that's on no line is one that always holds.
 data Party { label: Text, id: Id, pin_line: Int? }
 
-fn party_at(merge: Merge, roster: Roster, at: Size) -> Party {
+fn party_at(machines: Machines, roster: Roster, at: Size) -> Party {
   account = roster.accounts[at]
-  Party { label: merge.label(account), id: account.id, pin_line: roster.pin_lines.get(at) }
+  Party { label: machines.label(account), id: account.id, pin_line: roster.pin_lines.get(at) }
 }
 
 fn already_shared(kind: Kind, a: Party, b: Party) -> Text {

@@ -1,5 +1,6 @@
 import server/scenarios { run_command, write_file }
 import ./folders { Files, refused, run_on, user, with_swap }
+import ./merge { Merge }
 import ./plan
 import ./samples { merge_of }
 
@@ -12,7 +13,7 @@ fn roster_of(merge: Merge, kind: Kind) -> Roster {
 
 fn explained(kind: Kind, on_a: Str, on_b: Str, instructions: Str) -> Text {
   merge = merge_of(on_a, on_b, instructions)
-  explain(merge, roster_of(merge, kind)).join("\n")
+  explain(merge.machines, roster_of(merge, kind)).join("\n")
 }
 
 test "two people pinned at one number" {
@@ -97,7 +98,7 @@ test "there's a conflict exactly if two accounts are at odds, and otherwise a pl
             and (x.id == y.id) != (x.owner == y.owner)
         }))
 
-        expect explain(merge, roster).is_empty() != is_impossible
+        expect explain(merge.machines, roster).is_empty() != is_impossible
         if not is_impossible {
           expect plan.make(roster.accounts, roster.reserved) is not none
         }

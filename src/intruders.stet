@@ -1,7 +1,7 @@
 // Finds the names in one server's member lists that would let in someone from the other, once the
 // files are combined.
 import ./ids { Account, Id, Server, is_free_of_conflicts }
-import ./merge { Machine, Merge }
+import ./merge { Machine, Machines }
 
 // A person and a group, by their owners' numbers.
 data Membership { person: Size, group: Size }
@@ -26,7 +26,7 @@ pub spec fn is_member(login: Text, gid: Id, machine: Machine) -> Bool {
 pub spec fn is_in(
   person: Size,
   group: Size,
-  merge: Merge,
+  machines: Machines,
   users: [Account],
   groups: [Account],
 ) -> Bool {
@@ -37,33 +37,33 @@ pub spec fn is_in(
       user.owner == person
         and same.owner == group
         and same.server == user.server
-        and is_member(user.name, same.id, merge.machine(user.server))
+        and is_member(user.name, same.id, machines.of(user.server))
     }
   }
 }
 
 // A group lists the name of a user of the other server, who isn't in it already.
-pub spec fn has_intruder(merge: Merge, users: [Account], groups: [Account]) -> Bool {
+pub spec fn has_intruder(machines: Machines, users: [Account], groups: [Account]) -> Bool {
   opaque
 
   any group in groups {
     any user in users {
       user.server != group.server
-        and is_listed(user.name, group.id, merge.machine(group.server))
-        and not is_in(user.owner, group.owner, merge, users, groups)
+        and is_listed(user.name, group.id, machines.of(group.server))
+        and not is_in(user.owner, group.owner, machines, users, groups)
     }
   }
 }
 
 // Gives one reason for each such name on each line.
-pub fn explain(merge: Merge, users: [Account], groups: [Account]) -> List<Text> {
+pub fn explain(machines: Machines, users: [Account], groups: [Account]) -> List<Text> {
   proved require users.all_distinct(user => (user.server, user.name)), is_free_of_conflicts(groups)
-  claim result.is_empty() == not has_intruder(merge, users, groups)
+  claim result.is_empty() == not has_intruder(machines, users, groups)
 
   owners = Owners.new(users, groups)
-  crossings = owners.crossings_from(merge, :first) + owners.crossings_from(merge, :second)
-  intrusions = owners.new_members(crossings, merge)
-  Set.of(intrusions).keys().map(crossing => owners.problem(merge, crossing))
+  crossings = owners.crossings_from(machines, :first) + owners.crossings_from(machines, :second)
+  intrusions = owners.new_members(crossings, machines)
+  Set.of(intrusions).keys().map(crossing => owners.problem(machines, crossing))
 }
 
 // Finds the person who has a login, and the group that has a GID.
@@ -95,13 +95,13 @@ fn Owners.new(users: [Account], groups: [Account]) -> Owners {
 }
 
 // A name that's one person's on both servers is left out, since it lets in nobody new.
-fn Owners.crossings_from(self, merge: Merge, server: Server) -> List<Crossing> {
+fn Owners.crossings_from(self, machines: Machines, server: Server) -> List<Crossing> {
   claim every crossing in result {
     any user in @users {
       any group in @groups {
         group.server == server
           and user.server != server
-          and is_listed(user.name, group.id, merge.machine(server))
+          and is_listed(user.name, group.id, machines.of(server))
           and crossing.gained == Membership { person: user.owner, group: group.owner }
       }
     }
@@ -111,8 +111,8 @@ fn Owners.crossings_from(self, merge: Merge, server: Server) -> List<Crossing> {
     every group in @groups {
       if group.server == server
           and user.server != server
-          and is_listed(user.name, group.id, merge.machine(server)) {
-        is_in(user.owner, group.owner, merge, @users, @groups) or any crossing in result {
+          and is_listed(user.name, group.id, machines.of(server)) {
+        is_in(user.owner, group.owner, machines, @users, @groups) or any crossing in result {
           crossing.gained == Membership { person: user.owner, group: group.owner }
         }
       }
@@ -120,7 +120,7 @@ fn Owners.crossings_from(self, merge: Merge, server: Server) -> List<Crossing> {
   }
 
   outsiders = @outsiders(server)
-  listed = listings(merge.machine(server), (name, _) => outsiders.has(name))
+  listed = listings(machines.of(server), (name, _) => outsiders.has(name))
   listed.filter_map(listing => {
     gained = Membership {
       person: try outsiders.get(listing.name),
@@ -156,24 +156,24 @@ fn Owners.outsiders(self, server: Server) -> Map<Text, Size> {
   outsiders
 }
 
-fn Owners.new_members(self, crossings: [Crossing], merge: Merge) -> List<Crossing> {
+fn Owners.new_members(self, crossings: [Crossing], machines: Machines) -> List<Crossing> {
   claim result.is_empty() == every crossing in crossings {
-    is_in(crossing.gained.person, crossing.gained.group, merge, @users, @groups)
+    is_in(crossing.gained.person, crossing.gained.group, machines, @users, @groups)
   }
 
-  existing = @members_of(Set.of(crossings.map(crossing => crossing.gained.group)), merge)
+  existing = @members_of(Set.of(crossings.map(crossing => crossing.gained.group)), machines)
   crossings.filter(crossing => not existing.has(crossing.gained))
 }
 
 // Only the wanted groups are looked into, which is much quicker where there are many long lists.
-fn Owners.members_of(self, wanted: Set<Size>, merge: Merge) -> Set<Membership> {
+fn Owners.members_of(self, wanted: Set<Size>, machines: Machines) -> Set<Membership> {
   claim every m: Membership {
-    result.has(m) == (wanted.has(m.group) and is_in(m.person, m.group, merge, @users, @groups))
+    result.has(m) == (wanted.has(m.group) and is_in(m.person, m.group, machines, @users, @groups))
   }
 
   Set.of(
-    @members_on(merge.machine(:first), :first, wanted)
-      + @members_on(merge.machine(:second), :second, wanted)
+    @members_on(machines.of(:first), :first, wanted)
+      + @members_on(machines.of(:second), :second, wanted)
   )
 }
 
@@ -245,9 +245,9 @@ fn listings(machine: Machine, is_wanted: fn(Text, Id) -> Bool) -> List<Listing> 
   found
 }
 
-fn Owners.problem(self, merge: Merge, crossing: Crossing) -> Text {
-  here = merge.machine(crossing.server)
-  there = merge.machine(crossing.server.other())
+fn Owners.problem(self, machines: Machines, crossing: Crossing) -> Text {
+  here = machines.of(crossing.server)
+  there = machines.of(crossing.server.other())
   group = here.groups[crossing.listing.at]
   name = crossing.listing.name
   advice = if @by_login.has((crossing.server, name)) {

@@ -4,14 +4,22 @@ import ./account_file { Entry, is_whole_file }
 import ./ids { Account, Kind, Server, refuse_if_any }
 import ./merge_file { Instruction }
 
+// One server's account files, and both servers'.
 pub data Machine { name: Text, users: List<Entry>, groups: List<Entry> }
-pub data Merge { machines: [Machine; 2], instructions: List<Instruction> }
+pub data Machines { first: Machine, second: Machine }
 
-pub fn Merge.machine(self, server: Server) -> read Machine { @machines[Int(server)] }
+pub data Merge { machines: Machines, instructions: List<Instruction> }
+
+pub fn Machines.of(self, server: Server) -> read Machine {
+  match server {
+    :first => @first
+    :second => @second
+  }
+}
 
 // The account as merge.txt would name it.
-pub fn Merge.label(self, account: Account) -> Text {
-  "{@machine(account.server).name}:{account.name}"
+pub fn Machines.label(self, account: Account) -> Text {
+  "{@of(account.server).name}:{account.name}"
 }
 
 pub fn Machine.entries(self, kind: Kind) -> [Entry] {
@@ -34,9 +42,9 @@ pub spec fn Machine.has_distinct_names(self) -> Bool {
 }
 
 // No file has a name twice, and each user's primary group is in their server's.
-pub spec fn Merge.is_consistent(self) -> Bool {
-  every machine in @machines {
-    machine.has_distinct_names() and machine.has_primary_groups()
+pub spec fn Machines.are_consistent(self) -> Bool {
+  every server: Server {
+    @of(server).has_distinct_names() and @of(server).has_primary_groups()
   }
 }
 
@@ -56,7 +64,8 @@ spec fn was_read(folder: Path, server_name: Str, kind: Kind, entries: [Entry]) -
 pub fn load(folder: Path) -> Merge {
   // The accounts are all the lines of the four files, so a bad line stops the run.
   claim if succeeds {
-    every machine in result.machines {
+    every server: Server {
+      machine = result.machines.of(server)
       was_read(folder, machine.name, :user, machine.users)
         and was_read(folder, machine.name, :group, machine.groups)
     }
@@ -68,13 +77,13 @@ pub fn load(folder: Path) -> Merge {
       path == merge_path(folder)
         and merge_file.says(
           text,
-          [result.machines[0].name, result.machines[1].name],
+          [result.machines.first.name, result.machines.second.name],
           result.instructions,
         )
     }
   }
 
-  claim if succeeds { result.is_consistent() }
+  claim if succeeds { result.machines.are_consistent() }
 
   wishes = merge_file.parse(io.read_text(merge_path(folder)))
   var reasons = List<Text>()
@@ -85,7 +94,7 @@ pub fn load(folder: Path) -> Merge {
   // This waits for clean files, or one bad group line would be reported again for each of its
   // users.
   refuse_if_any(missing_primary_groups(first) + missing_primary_groups(second))
-  Merge { machines: [first, second], instructions: wishes.instructions }
+  Merge { machines: Machines { first, second }, instructions: wishes.instructions }
 }
 
 fn load_machine(folder: Path, name: Str, edit reasons: List<Text>) -> Machine {

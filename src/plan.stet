@@ -1,10 +1,10 @@
 // Plans the users and the groups of both servers, or explains why that can't be done.
 import ./conflicts
 import ./ids {
-  Account, Id, Kind, Refusal, Step, has_dense_owners, is_free_of_conflicts, refuse_if_any,
+  Account, Id, Kind, Refusal, Server, Step, has_dense_owners, is_free_of_conflicts, refuse_if_any,
 }
 import ./intruders { has_intruder }
-import ./merge { Merge }
+import ./merge { Machines, Merge }
 import ./numbering { is_short_of_numbers }
 import ./ordering
 import ./proofs/renamed_files
@@ -18,7 +18,7 @@ import ./unused { is_free_regular }
 
 pub data Plan {
   renames: List<Rename>,  // These come first, so all the rest has the new names.
-  merge: Merge,           // Its instructions still go by the old ones.
+  machines: Machines,
   users: SafePlan,
   groups: SafePlan,
 }
@@ -42,7 +42,7 @@ spec fn is_renamed_roster(accounts: [Account], loaded: Merge, kind: Kind) -> Boo
 
   any before: List<Account> {
     is_sound_roster(before, loaded, kind)
-      and are_allowed(asked_in(loaded, kind), before, loaded, kind)
+      and are_allowed(asked_in(loaded, kind), before, loaded.machines, kind)
       and are_renamed(before, accounts, asked_in(loaded, kind))
   }
 }
@@ -51,14 +51,14 @@ spec fn is_renamed_roster(accounts: [Account], loaded: Merge, kind: Kind) -> Boo
 pub spec fn Plan.is_for(self, loaded: Merge) -> Bool {
   is_renamed_roster(@users.accounts, loaded, :user)
     and is_renamed_roster(@groups.accounts, loaded, :group)
-    and has_new_names(loaded, @merge)
+    and has_new_names(loaded, @machines)
 }
 
 // The plan's accounts are those of its files.
 pub spec fn Plan.covers_its_files(self) -> Bool {
-  @merge.is_consistent()
-    and lists_everyone(@users.accounts, @merge, :user)
-    and lists_everyone(@groups.accounts, @merge, :group)
+  @machines.are_consistent()
+    and lists_everyone(@users.accounts, @machines, :user)
+    and lists_everyone(@groups.accounts, @machines, :group)
 }
 
 // No account ends on a reserved number, and no step leads to one.
@@ -77,12 +77,12 @@ spec fn is_cause_to_refuse(accounts: [Account], merge: Merge, kind: Kind) -> Boo
     and not (has_all_named(accounts, merge, kind)
       and is_free_of_conflicts(accounts)
       and (every a in accounts { not (a.is_pinned and is_reserved(merge, kind, a.id)) })
-      and are_allowed(asked_in(merge, kind), accounts, merge, kind))
+      and are_allowed(asked_in(merge, kind), accounts, merge.machines, kind))
 }
 
 spec fn lets_someone_in(
   loaded: Merge,
-  renamed: Merge,
+  renamed: Machines,
   users: [Account],
   groups: [Account],
 ) -> Bool {
@@ -102,8 +102,10 @@ spec fn runs_short(accounts: [Account], reserved: Reserved, loaded: Merge, kind:
 spec fn is_free_in(loaded: Merge, kind: Kind, id: Id) -> Bool {
   (1000 <= id < 60_000 or id > 65_535)
     and not is_reserved(loaded, kind, id)
-    and every machine in loaded.machines {
-      every entry in machine.entries(kind) { entry.id != id and not (id < entry.id < 60_000) }
+    and every server: Server {
+      every entry in loaded.machines.of(server).entries(kind) {
+        entry.id != id and not (id < entry.id < 60_000)
+      }
     }
 }
 
@@ -117,7 +119,8 @@ pub proof fn room_rules_out_a_shortage(
   reserved: Reserved,
 ) {
   require free.all_distinct(id => id), every id in free { is_free_in(loaded, kind, id) }
-  require free.size > loaded.machines[0].entries(kind).size + loaded.machines[1].entries(kind).size
+  require free.size
+    > loaded.machines.first.entries(kind).size + loaded.machines.second.entries(kind).size
   claim not runs_short(accounts, reserved, loaded, kind)
 
   if not runs_short(accounts, reserved, loaded, kind) { return }
@@ -136,12 +139,12 @@ pub proof fn room_rules_out_a_shortage(
 }
 
 pub fn for_merge(take merge: Merge) -> Plan {
-  proved require merge.is_consistent()
+  proved require merge.machines.are_consistent()
   claim if succeeds { result.is_for(old merge) and result.covers_its_files() }
   claim if succeeds { rename_steps.is_safe(old merge, result.renames) }
   claim if succeeds { result.keeps_reserved_clear(old merge) }
   claim if succeeds {
-    not has_intruder(result.merge, result.users.accounts, result.groups.accounts)
+    not has_intruder(result.machines, result.users.accounts, result.groups.accounts)
   }
 
   // It only refuses for a conflict, an account that doesn't exist, a rename that isn't allowed, a
@@ -157,7 +160,7 @@ pub fn for_merge(take merge: Merge) -> Plan {
             or runs_short(accounts, reserved, old merge, :group)
         }
       })
-      or any renamed: Merge {
+      or any renamed: Machines {
         any users: List<Account> {
           any groups: List<Account> { lets_someone_in(old merge, renamed, users, groups) }
         }
@@ -168,43 +171,45 @@ pub fn for_merge(take merge: Merge) -> Plan {
   var users = Roster.new(merge, :user, edit reasons)
   var groups = Roster.new(merge, :group, edit reasons)
   refuse_if_any(reasons)
-  refuse_if_any(conflicts.explain(merge, users) + conflicts.explain(merge, groups))
+  refuse_if_any(
+    conflicts.explain(merge.machines, users) + conflicts.explain(merge.machines, groups)
+  )
 
   spec loaded = merge
   spec old_users = users.accounts
   spec old_groups = groups.accounts
-  proof roster.has_distinct_names(old_users, loaded, :user)
-  proof roster.has_distinct_names(old_groups, loaded, :group)  // as for the users
+  proof roster.has_distinct_names(old_users, loaded.machines, :user)
+  proof roster.has_distinct_names(old_groups, loaded.machines, :group)  // as for the users
   user_renames = Renames.new(merge, :user)
   group_renames = Renames.new(merge, :group)
   refuse_if_any(
-    rename_check.explain(user_renames, merge, users.accounts)
-      + rename_check.explain(group_renames, merge, groups.accounts)
+    rename_check.explain(user_renames, merge.machines, users.accounts)
+      + rename_check.explain(group_renames, merge.machines, groups.accounts)
   )
 
   user_steps = user_renames.steps(users.accounts)
   group_steps = group_renames.steps(groups.accounts)
   user_renames.rename_accounts(edit users.accounts)
   group_renames.rename_accounts(edit groups.accounts)
-  renames.rename_files(edit merge, user_renames, group_renames)
+  machines = renames.renamed_machines(merge, user_renames, group_renames)
 
   // The new names were free, so the steps are safe, and the files are still fit to plan.
   proof renamed_files.new_names_are_free(old_users, loaded, :user)
   proof renamed_files.new_names_are_free(old_groups, loaded, :group)  // as for the users
   proof rename_steps.planned_steps_are_safe(loaded, old_users, old_groups, user_steps, group_steps)
-  proof renamed_files.files_stay_consistent(loaded, merge)
-  proof renamed_files.accounts_still_match(old_users, users.accounts, loaded, merge, :user)
+  proof renamed_files.files_stay_consistent(loaded, machines)
+  proof renamed_files.accounts_still_match(old_users, users.accounts, loaded, machines, :user)
 
   // The groups match their files as the users do.
-  proof renamed_files.accounts_still_match(old_groups, groups.accounts, loaded, merge, :group)
+  proof renamed_files.accounts_still_match(old_groups, groups.accounts, loaded, machines, :group)
   prove is_renamed_roster(users.accounts, loaded, :user)
   prove is_renamed_roster(groups.accounts, loaded, :group)
 
-  refuse_if_any(intruders.explain(merge, users.accounts, groups.accounts))
+  refuse_if_any(intruders.explain(machines, users.accounts, groups.accounts))
   match (make(users.accounts, users.reserved), make(groups.accounts, groups.reserved)) {
     (some(user_plan), some(group_plan)) => Plan {
       renames: user_steps + group_steps,
-      merge,
+      machines,
       users: user_plan,
       groups: group_plan,
     }

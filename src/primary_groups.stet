@@ -13,7 +13,7 @@ pub data Mismatch { first: Login, second: Login }
 spec fn has_primary(person: Size, group: Size, server: Server, plan: Plan) -> Bool {
   opaque
 
-  any entry in plan.merge.machine(server).users {
+  any entry in plan.machines.of(server).users {
     is_owner(person, server, entry.id, plan.users)
       and entry.primary_gid is some(gid)
       and is_owner(group, server, gid, plan.groups)
@@ -55,7 +55,7 @@ fn logins_on(server: Server, plan: Plan) -> List<Login> {
   users = first_with_each_id(server, plan.users)
   groups = first_with_each_id(server, plan.groups)
   var logins = List<Login>()
-  entries = plan.merge.machine(server).users
+  entries = plan.machines.of(server).users
   for at, entry in entries {
     invariant every done in entries[..at] {
       if done.primary_gid is some(gid) {

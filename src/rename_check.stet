@@ -3,7 +3,7 @@ part proofs/name_clashes
 
 import ./account_file { is_account_name, spaced_members }
 import ./ids { Account, Kind, Server }
-import ./merge { Machine, Merge }
+import ./merge { Machine, Machines }
 import ./merge_file { at_line }
 import ./renames { Rename, Renames, has_account, new_name }
 
@@ -31,7 +31,12 @@ spec fn makes_namesakes(rename: Rename, asked: [Rename], accounts: [Account]) ->
 }
 
 // None of the reasons to refuse a rename applies.
-pub spec fn are_allowed(asked: [Rename], accounts: [Account], merge: Merge, kind: Kind) -> Bool {
+pub spec fn are_allowed(
+  asked: [Rename],
+  accounts: [Account],
+  machines: Machines,
+  kind: Kind,
+) -> Bool {
   opaque
 
   asked.all_distinct(rename => (rename.server, rename.from))
@@ -39,25 +44,25 @@ pub spec fn are_allowed(asked: [Rename], accounts: [Account], merge: Merge, kind
     and every rename in asked {
       is_account_name(rename.to)
         and not has_account(accounts, rename.server, rename.to)
-        and not (kind is :user and lists_name(merge.machine(rename.server), rename.to))
+        and not (kind is :user and lists_name(machines.of(rename.server), rename.to))
         and not makes_namesakes(rename, asked, accounts)
-        and not (kind is :user and lists_after_space(merge.machine(rename.server), rename.from))
+        and not (kind is :user and lists_after_space(machines.of(rename.server), rename.from))
     }
 }
 
 // Gives one reason for each rename that can't be made.
-pub fn explain(renames: Renames, merge: Merge, accounts: [Account]) -> List<Text> {
+pub fn explain(renames: Renames, machines: Machines, accounts: [Account]) -> List<Text> {
   proved require accounts.all_distinct(account => (account.server, account.name))
-  claim result.is_empty() == are_allowed(renames.asked, accounts, merge, renames.kind)
+  claim result.is_empty() == are_allowed(renames.asked, accounts, machines, renames.kind)
 
   if renames.asked.is_empty() { return [] }
   names = [
-    names_in_use(:first, renames, merge, accounts),
-    names_in_use(:second, renames, merge, accounts),
+    names_in_use(:first, renames, machines, accounts),
+    names_in_use(:second, renames, machines, accounts),
   ]
 
-  proof clashes_are_the_reasons(names, renames.asked, accounts, merge, renames.kind)
-  renames.asked.filter_map(rename => problem(merge, rename, try objection_to(rename, names)))
+  proof clashes_are_the_reasons(names, renames.asked, accounts, machines, renames.kind)
+  renames.asked.filter_map(rename => problem(machines, rename, try objection_to(rename, names)))
 }
 
 type Objection =
@@ -82,11 +87,16 @@ data NamesInUse {
 // Who would end with a name. It's only several owners if some rename is refused.
 type Holder = owner(Size) | several
 
-fn names_in_use(server: Server, renames: Renames, merge: Merge, accounts: [Account]) -> NamesInUse {
+fn names_in_use(
+  server: Server,
+  renames: Renames,
+  machines: Machines,
+  accounts: [Account],
+) -> NamesInUse {
   proved require accounts.all_distinct(account => (account.server, account.name))
-  claim result.describes(server, renames.asked, accounts, merge, renames.kind)
+  claim result.describes(server, renames.asked, accounts, machines, renames.kind)
 
-  machine = merge.machine(server)
+  machine = machines.of(server)
   NamesInUse {
     renamed_twice: repeated(server, renames.asked, rename => rename.from),
     given_twice: repeated(server, renames.asked, rename => rename.to),
@@ -186,10 +196,10 @@ fn objection_to(rename: Rename, names: [NamesInUse; 2]) -> Objection? {
   :spaced(try here.spaced_lines.get(rename.from))
 }
 
-fn problem(merge: Merge, rename: Rename, objection: Objection) -> Text {
+fn problem(machines: Machines, rename: Rename, objection: Objection) -> Text {
   Rename { line, kind, server, from, to } = rename
-  here = merge.machine(server).name
-  there = merge.machine(server.other()).name
+  here = machines.of(server).name
+  there = machines.of(server.other()).name
   reason = match objection {
     :twice => "it's renamed more than once"
     :bad_name => "\"{to}\" isn't a usable name"

@@ -1,5 +1,6 @@
 import server/scenarios
 import ./folders { Files, refused, run_on, user }
+import ./merge { Merge }
 import ./plan
 import ./samples { merge_of }
 
@@ -58,7 +59,7 @@ test "two accounts on a server can't get one name, even if they're one person's"
 
 test "a user can't get a name that their server lists, but a group can" {
   var merge = merge_of("ann=1", "bob=2", "rename group b:bob eve\nrename user b:bob eve")
-  merge.machines[1].groups[0].members = ["eve"]
+  merge.machines.second.groups[0].members = ["eve"]
   expect problems_with(merge) == [
     "merge.txt:3: can't rename b:bob to eve: "
       + "a member list in b/group already has eve, so they'd join that group",
@@ -88,8 +89,8 @@ test "a stranger counts, even if the same person is to have that name there too"
 
 test "a space before the old name is the last of the reasons" {
   var merge = merge_of("cy=1", "bob=2", "rename user b:bob cy")
-  merge.machines[1].groups[0].members = ["bob"]
-  merge.machines[1].groups[0].original = copy "bob:x:2: bob".bytes
+  merge.machines.second.groups[0].members = ["bob"]
+  merge.machines.second.groups[0].original = copy "bob:x:2: bob".bytes
   expect problems_with(merge)
     == ["merge.txt:2: can't rename b:bob to cy: a different person on a ends with that name"]
 }
@@ -99,7 +100,7 @@ test "renames wait until there's no conflict, and member lists wait for them" {
     and conflict.starts_with("conflicting pins: ")
 
   var merge = merge_of("ann=1", "bob=2", "rename group a:ann ann\nrename user b:bob bob")
-  merge.machines[0].groups[0].members = ["bob"]
+  merge.machines.first.groups[0].members = ["bob"]
   expect problems_with(merge) == [
     "merge.txt:3: can't rename b:bob to bob: b already has a user bob",
     "merge.txt:2: can't rename a:ann to ann: a already has a group ann",

@@ -2,7 +2,7 @@
 // have them.
 import ./account_file { Entry }
 import ./ids { Account, Kind, Server }
-import ./merge { Machine, Merge }
+import ./merge { Machine, Machines, Merge }
 import ./merge_file { Instruction }
 
 pub data Rename { line: Int, kind: Kind, server: Server, from: Text, to: Text }
@@ -84,13 +84,13 @@ spec fn is_renamed_group(
     and every at, member in before.members { after.members[at] == new_name(server, member, users) }
 }
 
-pub spec fn has_new_names(loaded: Merge, renamed: Merge) -> Bool {
+pub spec fn has_new_names(loaded: Merge, renamed: Machines) -> Bool {
   opaque
 
   every server: Server {
     is_renamed(
-      loaded.machine(server),
-      renamed.machine(server),
+      loaded.machines.of(server),
+      renamed.of(server),
       server,
       asked_in(loaded, :user),
       asked_in(loaded, :group),
@@ -156,12 +156,14 @@ pub fn Renames.rename_accounts(self, edit accounts: List<Account>) {
 }
 
 // Does to both servers' files what usermod -l and groupmod -n would.
-pub fn rename_files(edit merge: Merge, users: Renames, groups: Renames) {
+pub fn renamed_machines(take merge: Merge, users: Renames, groups: Renames) -> Machines {
   proved require users.asked == asked_in(merge, :user), groups.asked == asked_in(merge, :group)
-  claim has_new_names(old merge, merge)
+  claim has_new_names(old merge, result)
 
-  rename_on(edit merge.machines[0], :first, users, groups)
-  rename_on(edit merge.machines[1], :second, users, groups)
+  var machines = take merge.machines
+  rename_on(edit machines.first, :first, users, groups)
+  rename_on(edit machines.second, :second, users, groups)
+  machines
 }
 
 fn rename_on(edit machine: Machine, server: Server, users: Renames, groups: Renames) {

@@ -39,13 +39,13 @@ pub fn render(plan: Plan) -> Text {
 }
 
 fn summary(plan: Plan) -> Text {
-  merge = plan.merge
-  var text = "Renumbering plan for {merge.machine(:first).name} and {merge.machine(:second).name}\n"
+  machines = plan.machines
+  var text = "Renumbering plan for {machines.of(:first).name} and {machines.of(:second).name}\n"
   for server in Server.all {
     moving = Kind.all.map(kind => count_moving(kind, server, plan.of(kind))).join(" and ")
     moves = Kind.all.sum(kind => plan.of(kind).steps.count(step => step.server == server))
     renames = plan.renames.count(rename => rename.server == server)
-    text.add("  {merge.machine(server).name}: move {moving}, ")
+    text.add("  {machines.of(server).name}: move {moving}, ")
     if renames > 0 { text.add("and rename {renames.with_commas()}, ") }
     text.add("in {(renames + moves).with_noun("step")}\n")
   }
@@ -60,9 +60,9 @@ fn count_moving(kind: Kind, server: Server, plan: SafePlan) -> Text {
 }
 
 fn final_numbers(kind: Kind, plan: Plan) -> Text {
-  merge = plan.merge
+  machines = plan.machines
   var rows: List<List<Text>> = [
-    ["  {kind.id_name}", merge.machine(:first).name, merge.machine(:second).name],
+    ["  {kind.id_name}", machines.of(:first).name, machines.of(:second).name],
   ]
   final_ids = plan.of(kind).final_ids
   by_final_id = plan.of(kind).accounts.group_by(account => final_ids[account.owner])
@@ -107,7 +107,7 @@ fn table_cell(accounts: [Account], final_id: Id) -> Text {
 }
 
 fn steps_section(server: Server, plan: Plan) -> Text {
-  var text = "Steps on {plan.merge.machine(server).name}\n", next_number = 1
+  var text = "Steps on {plan.machines.of(server).name}\n", next_number = 1
   for rename in plan.renames {
     if rename.server != server { continue }
     text.add("  {next_number}. Rename {rename.kind.name} {rename.from} to {rename.to}\n")

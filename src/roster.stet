@@ -2,7 +2,7 @@
 // ones are pinned, and which numbers are reserved.
 import ./account_file { Entry }
 import ./ids { Account, Id, Kind, Server, has_dense_owners }
-import ./merge { Merge }
+import ./merge { Machines, Merge }
 import ./merge_file { AccountName, Instruction, at_line }
 import ./owners { joins_no_strangers, keeps_together }
 import ./reserved { Reserved, is_reserved }
@@ -22,9 +22,9 @@ pub spec fn stands_for(account: Account, server: Server, entry: Entry) -> Bool {
 }
 
 // The accounts are the first server's entries, and then the second's.
-pub spec fn lists_everyone(accounts: [Account], merge: Merge, kind: Kind) -> Bool {
-  first = if kind is :user { merge.machines[0].users } else { merge.machines[0].groups }
-  second = if kind is :user { merge.machines[1].users } else { merge.machines[1].groups }
+pub spec fn lists_everyone(accounts: [Account], machines: Machines, kind: Kind) -> Bool {
+  first = if kind is :user { machines.first.users } else { machines.first.groups }
+  second = if kind is :user { machines.second.users } else { machines.second.groups }
   accounts.size == first.size + second.size
     and (every at, entry in first { stands_for(accounts[at], :first, entry) })
     and (every at, entry in second { stands_for(accounts[first.size + at], :second, entry) })
@@ -40,14 +40,14 @@ pub spec fn has_entries(accounts: [Account], server: Server, entries: [Entry]) -
     }
 }
 
-pub proof fn has_just_the_entries(accounts: [Account], merge: Merge, kind: Kind) {
-  require lists_everyone(accounts, merge, kind)
-  claim has_entries(accounts, :first, merge.machines[0].entries(kind))
-  claim has_entries(accounts, :second, merge.machines[1].entries(kind))
+pub proof fn has_just_the_entries(accounts: [Account], machines: Machines, kind: Kind) {
+  require lists_everyone(accounts, machines, kind)
+  claim has_entries(accounts, :first, machines.first.entries(kind))
+  claim has_entries(accounts, :second, machines.second.entries(kind))
 }
 
-pub proof fn has_distinct_names(accounts: [Account], merge: Merge, kind: Kind) {
-  require lists_everyone(accounts, merge, kind), merge.is_consistent()
+pub proof fn has_distinct_names(accounts: [Account], machines: Machines, kind: Kind) {
+  require lists_everyone(accounts, machines, kind), machines.are_consistent()
   claim accounts.all_distinct(account => (account.server, account.name))
 }
 
@@ -107,7 +107,7 @@ pub spec fn is_roster_of(accounts: [Account], merge: Merge, kind: Kind) -> Bool 
   opaque
 
   same = same_lists_in(kind, merge.instructions, accounts)
-  lists_everyone(accounts, merge, kind)
+  lists_everyone(accounts, merge.machines, kind)
     and (every account in accounts {
       account.is_pinned == (account.id is 0 | 65_534 or has_pin(account, kind, merge.instructions))
     })
@@ -148,7 +148,7 @@ pub fn Roster.new(merge: Merge, kind: Kind, edit reasons: List<Text>) -> Roster 
   claim reasons.is_empty()
     == ((old reasons).is_empty() and has_all_named(result.accounts, merge, kind))
 
-  var accounts = listed_accounts(merge, kind)
+  var accounts = listed_accounts(merge.machines, kind)
   spec listed = accounts
   directory = Directory.new(accounts)
   reasons.append(directory.unknown_accounts(merge, kind))
@@ -232,7 +232,7 @@ fn Directory.unknown_accounts(self, merge: Merge, kind: Kind) -> List<Text> {
     for word in instruction.accounts {
       is_id = @numbers.has(word)
       if @positions.has(word) or (is_id and instruction.verb is :pin) { continue }
-      server_name = merge.machine(word.server).name
+      server_name = merge.machines.of(word.server).name
       hint = if is_id { " by name, and only a pin takes an ID" } else { "" }
       reasons.push(at_line(instruction.line, "{server_name} has no {kind.name} {word.name}{hint}"))
     }
@@ -280,14 +280,14 @@ fn number_of(account: Account) -> AccountName {
 }
 
 // Their owners and pins are still to be filled in.
-fn listed_accounts(merge: Merge, kind: Kind) -> List<Account> {
-  claim lists_everyone(result, merge, kind)
+fn listed_accounts(machines: Machines, kind: Kind) -> List<Account> {
+  claim lists_everyone(result, machines, kind)
 
-  accounts_on(merge, :first, kind) + accounts_on(merge, :second, kind)
+  accounts_on(machines, :first, kind) + accounts_on(machines, :second, kind)
 }
 
-fn accounts_on(merge: Merge, server: Server, kind: Kind) -> List<Account> {
-  entries = merge.machine(server).entries(kind)
+fn accounts_on(machines: Machines, server: Server, kind: Kind) -> List<Account> {
+  entries = machines.of(server).entries(kind)
   entries.map(entry => Account { server, name: entry.name, id: entry.id, owner: 0 })
 }
 

@@ -1,14 +1,14 @@
 // Builds small merges for other modules' tests.
 import ./account_file { Entry }
 import ./ids { Id }
-import ./merge { Machine, Merge }
+import ./merge { Machine, Machines, Merge }
 import ./merge_file
 
 // The servers are a and b. Each list, such as "ann=1000 bob=1001", gives both a server's users and
 // its groups. The instructions start on line 2.
 pub fn merge_of(on_a: Str, on_b: Str, instructions: Str) -> Merge {
   Merge {
-    machines: [machine("a", on_a), machine("b", on_b)],
+    machines: Machines { first: machine("a", on_a), second: machine("b", on_b) },
     instructions: merge_file.parse("servers a b\n{instructions}").instructions,
   }
 }

@@ -1,14 +1,14 @@
 // Finds what a plan for numbers leaves for the administrator to settle.
 import ./ids { Account, Kind, Server }
-import ./merge { Merge }
+import ./merge { Machines }
 import ./plan { Plan }
 import ./primary_groups { Mismatch }
 
 pub fn find(plan: Plan) -> List<Text> {
-  merge = plan.merge
+  machines = plan.machines
   Kind.all.flat_map(kind => namesake_warnings(plan, kind))
-    + Server.all.flat_map(server => unknown_members(merge, server))
-    + primary_groups.mismatches(plan).map(mismatch => two_primary_groups(merge, mismatch))
+    + Server.all.flat_map(server => unknown_members(machines, server))
+    + primary_groups.mismatches(plan).map(mismatch => two_primary_groups(machines, mismatch))
 }
 
 pub spec fn has_namesakes(accounts: [Account]) -> Bool {
@@ -42,16 +42,16 @@ pub fn namesakes(accounts: [Account]) -> List<(Account, Account)> {
 // These may be a line that's missing from merge.txt.
 fn namesake_warnings(plan: Plan, kind: Kind) -> List<Text> {
   namesakes(plan.of(kind).accounts).map(((a, b)) => {
-    first = plan.merge.label(a)
-    second = plan.merge.label(b)
+    first = plan.machines.label(a)
+    second = plan.machines.label(b)
     "{first} and {second} are planned as different {kind.name}s. "
       + "Rename one, or add \"common {kind.name} {a.name}\" to merge.txt."
   })
 }
 
 // Such a name lets in nobody new, or there would be no plan, but it would let in a later user.
-fn unknown_members(merge: Merge, server: Server) -> List<Text> {
-  machine = merge.machine(server)
+fn unknown_members(machines: Machines, server: Server) -> List<Text> {
+  machine = machines.of(server)
   user_names = Set.of(machine.users.map(user => user.name))
   var warnings = List<Text>()
   for group in machine.groups {
@@ -67,10 +67,10 @@ fn unknown_members(merge: Merge, server: Server) -> List<Text> {
   warnings
 }
 
-fn two_primary_groups(merge: Merge, mismatch: Mismatch) -> Text {
+fn two_primary_groups(machines: Machines, mismatch: Mismatch) -> Text {
   Mismatch { first, second } = mismatch
-  a = merge.machine(:first).name
-  b = merge.machine(:second).name
+  a = machines.of(:first).name
+  b = machines.of(:second).name
   "{a}:{first.name} and {b}:{second.name} have different primary groups, "
     + "{a}:{first.group_name} and {b}:{second.group_name}. A combined passwd can keep only one."
 }

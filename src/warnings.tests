@@ -9,8 +9,8 @@ test "one name for two owners is pointed out" {
 
 test "a member needs an account on the group's own server" {
   var merge = merge_of("ann=1", "bob=2", "same group a:ann b:bob")
-  merge.machines[0].groups[0].members = ["ann"]  // Otherwise b's list would let her in.
-  merge.machines[1].groups[0].members = ["bob", "ann"]
+  merge.machines.first.groups[0].members = ["ann"]  // Otherwise b's list would let her in.
+  merge.machines.second.groups[0].members = ["bob", "ann"]
   expect find(plan.for_merge(merge)) == [
     "b/group:1: bob lists ann, who has no account there. Anyone who comes with that name will be a member.",
   ]

@@ -28,7 +28,7 @@ spec fn has_final_ids(before: [Entry], after: [Entry], server: Server, plan: Saf
 }
 
 spec fn is_renumbered(after: Machine, plan: Plan, server: Server) -> Bool {
-  before = plan.merge.machine(server)
+  before = plan.machines.of(server)
   has_final_ids(before.users, after.users, server, plan.users)
     and has_final_ids(before.groups, after.groups, server, plan.groups)
     and (every at, group in before.groups { after.groups[at].members == group.members })
@@ -115,7 +115,7 @@ proof fn renumbering_gives_no_group(
   require is_final(login, uid, plan.users)
   claim if is_member(login, gid, after) { ends_with_gid(uid, gid, plan) }
 
-  prove every user in plan.merge.machine(server).users {
+  prove every user in plan.machines.of(server).users {
     if user.name == login { final_id(server, user.id, plan.users) == uid }
   }
 }

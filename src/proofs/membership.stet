@@ -62,15 +62,15 @@ pub spec fn joins_only_same_groups(machine: Machine, server: Server, plan: SafeP
 
 pub spec fn is_kept(plan: Plan) -> Bool {
   every server: Server {
-    keeps_groups(plan.merge.machine(server), server, plan.groups)
-      and joins_only_same_groups(plan.merge.machine(server), server, plan.groups)
+    keeps_groups(plan.machines.of(server), server, plan.groups)
+      and joins_only_same_groups(plan.machines.of(server), server, plan.groups)
   }
 }
 
 // At the end, logging in to one of the two servers gives this UID this GID.
 pub spec fn ends_with_gid(uid: Int, gid: Int, plan: Plan) -> Bool {
   any server: Server {
-    machine = plan.merge.machine(server)
+    machine = plan.machines.of(server)
     any user in machine.users {
       number_after(server, user.id, plan.users.steps, plan.users.steps.size) == uid
         and has_gid(user, gid, machine.groups, server, plan.groups.steps, plan.groups.steps.size)
@@ -82,7 +82,7 @@ pub spec fn ends_with_gid(uid: Int, gid: Int, plan: Plan) -> Bool {
 // That gives no UID a GID that it didn't have anyway.
 pub spec fn combining_lets_nobody_in(plan: Plan) -> Bool {
   every server: Server {
-    every group in plan.merge.machine(server).groups {
+    every group in plan.machines.of(server).groups {
       gid = number_after(server, group.id, plan.groups.steps, plan.groups.steps.size)
       every user in plan.users.accounts {
         if group.members.has(user.name) {
@@ -97,8 +97,8 @@ pub proof fn everyone_keeps_their_groups(plan: Plan) {
   require plan.covers_its_files()
   claim is_kept(plan)
 
-  on_one_server(plan.merge.machines[0], :first, plan.groups)
-  on_one_server(plan.merge.machines[1], :second, plan.groups)
+  on_one_server(plan.machines.first, :first, plan.groups)
+  on_one_server(plan.machines.second, :second, plan.groups)
 }
 
 proof fn on_one_server(machine: Machine, server: Server, plan: SafePlan) {
@@ -113,11 +113,11 @@ proof fn on_one_server(machine: Machine, server: Server, plan: SafePlan) {
 
 pub proof fn nobody_is_let_in(plan: Plan) {
   require plan.covers_its_files()
-  require not has_intruder(plan.merge, plan.users.accounts, plan.groups.accounts)
+  require not has_intruder(plan.machines, plan.users.accounts, plan.groups.accounts)
   claim combining_lets_nobody_in(plan)
 
-  roster.has_just_the_entries(plan.users.accounts, plan.merge, :user)  // as for the groups
-  roster.has_just_the_entries(plan.groups.accounts, plan.merge, :group)
+  roster.has_just_the_entries(plan.users.accounts, plan.machines, :user)  // as for the groups
+  roster.has_just_the_entries(plan.groups.accounts, plan.machines, :group)
   users = plan.users.accounts
   groups = plan.groups.accounts
 
@@ -125,7 +125,7 @@ pub proof fn nobody_is_let_in(plan: Plan) {
   prove every user in users {
     every group in groups {
       if user.server == group.server
-          and is_member(user.name, group.id, plan.merge.machine(user.server)) {
+          and is_member(user.name, group.id, plan.machines.of(user.server)) {
         ends_with_gid(
           id_after(user, plan.users.steps, plan.users.steps.size),
           id_after(group, plan.groups.steps, plan.groups.steps.size),
@@ -138,7 +138,7 @@ pub proof fn nobody_is_let_in(plan: Plan) {
   // A person ends with one UID and a group with one GID, so any of their accounts will do.
   prove every user in users {
     every group in groups {
-      if is_in(user.owner, group.owner, plan.merge, users, groups) {
+      if is_in(user.owner, group.owner, plan.machines, users, groups) {
         ends_with_gid(
           id_after(user, plan.users.steps, plan.users.steps.size),
           id_after(group, plan.groups.steps, plan.groups.steps.size),
@@ -151,8 +151,8 @@ pub proof fn nobody_is_let_in(plan: Plan) {
   // And whoever has a listed name is in the group already, whichever server they're on.
   prove every user in users {
     every group in groups {
-      if intruders.is_listed(user.name, group.id, plan.merge.machine(group.server)) {
-        is_in(user.owner, group.owner, plan.merge, users, groups)
+      if intruders.is_listed(user.name, group.id, plan.machines.of(group.server)) {
+        is_in(user.owner, group.owner, plan.machines, users, groups)
       }
     }
   }

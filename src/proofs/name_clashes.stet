@@ -47,10 +47,10 @@ spec fn NamesInUse.describes(
   server: Server,
   asked: [Rename],
   accounts: [Account],
-  merge: Merge,
+  machines: Machines,
   kind: Kind,
 ) -> Bool {
-  machine = merge.machine(server)
+  machine = machines.of(server)
   (every name: Text {
     @renamed_twice.has(name) == is_repeated(name, server, asked, rename => rename.from)
       and @given_twice.has(name) == is_repeated(name, server, asked, rename => rename.to)
@@ -81,11 +81,11 @@ proof fn clashes_are_the_reasons(
   names: [NamesInUse; 2],
   asked: [Rename],
   accounts: [Account],
-  merge: Merge,
+  machines: Machines,
   kind: Kind,
 ) {
-  require names[0].describes(:first, asked, accounts, merge, kind)
-  require names[1].describes(:second, asked, accounts, merge, kind)
-  claim are_allowed(asked, accounts, merge, kind)
+  require names[0].describes(:first, asked, accounts, machines, kind)
+  require names[1].describes(:second, asked, accounts, machines, kind)
+  claim are_allowed(asked, accounts, machines, kind)
     == every rename in asked { is_clear(rename, names) }
 }

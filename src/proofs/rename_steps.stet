@@ -25,7 +25,7 @@ pub spec fn keeps_names_apart(loaded: Merge, steps: [Rename]) -> Bool {
   every done in 0..=steps.size {
     every server: Server {
       every kind: Kind {
-        loaded.machine(server)
+        loaded.machines.of(server)
           .entries(kind)
           .all_distinct(entry => name_after(kind, server, entry.name, steps, done))
       }
@@ -37,8 +37,8 @@ pub spec fn keeps_names_apart(loaded: Merge, steps: [Rename]) -> Bool {
 pub spec fn keeps_members(loaded: Merge, steps: [Rename]) -> Bool {
   every done in 0..=steps.size {
     every server: Server {
-      every user in loaded.machine(server).users {
-        every group in loaded.machine(server).groups {
+      every user in loaded.machines.of(server).users {
+        every group in loaded.machines.of(server).groups {
           every member in group.members {
             (name_after(:user, server, member, steps, done)
                 == name_after(:user, server, user.name, steps, done))
@@ -52,7 +52,7 @@ pub spec fn keeps_members(loaded: Merge, steps: [Rename]) -> Bool {
 
 // The name is an account's, or one in a member list.
 spec fn is_in_files(kind: Kind, server: Server, name: Text, loaded: Merge) -> Bool {
-  machine = loaded.machine(server)
+  machine = loaded.machines.of(server)
   (any entry in machine.entries(kind) { entry.name == name })
     or (kind is :user and lists_name(machine, name))
 }
@@ -61,7 +61,7 @@ spec fn is_in_files(kind: Kind, server: Server, name: Text, loaded: Merge) -> Bo
 pub spec fn ends_at_new_names(loaded: Merge, steps: [Rename]) -> Bool {
   every server: Server {
     every kind: Kind {
-      every entry in loaded.machine(server).entries(kind) {
+      every entry in loaded.machines.of(server).entries(kind) {
         name_after(kind, server, entry.name, steps, steps.size)
           == new_name(server, entry.name, asked_in(loaded, kind))
       }
@@ -130,7 +130,7 @@ proof fn stay_apart(
 }
 
 proof fn steps_are_safe(loaded: Merge, steps: [Rename]) {
-  require loaded.is_consistent(), are_free(loaded, :user), are_free(loaded, :group)
+  require loaded.machines.are_consistent(), are_free(loaded, :user), are_free(loaded, :group)
   require are_asked_for(steps, loaded), leaves_none_out(steps, loaded)
   claim is_safe(loaded, steps)
 
@@ -155,7 +155,7 @@ proof fn steps_are_safe(loaded: Merge, steps: [Rename]) {
   prove keeps_members(loaded, steps)
   prove every server: Server {
     every kind: Kind {
-      every entry in loaded.machine(server).entries(kind) {
+      every entry in loaded.machines.of(server).entries(kind) {
         name_after(kind, server, entry.name, steps, steps.size)
           == new_name(server, entry.name, asked_in(loaded, kind))
       }
@@ -168,7 +168,7 @@ proof fn steps_are_safe(loaded: Merge, steps: [Rename]) {
 spec fn leaves_none_out(steps: [Rename], loaded: Merge) -> Bool {
   every server: Server {
     every kind: Kind {
-      every entry in loaded.machine(server).entries(kind) {
+      every entry in loaded.machines.of(server).entries(kind) {
         is_renamed_by(kind, server, entry.name, steps, steps.size)
           or new_name(server, entry.name, asked_in(loaded, kind)) == entry.name
       }
@@ -183,13 +183,14 @@ pub proof fn planned_steps_are_safe(
   for_users: [Rename],
   for_groups: [Rename],
 ) {
-  require loaded.is_consistent(), are_free(loaded, :user), are_free(loaded, :group)
-  require lists_everyone(users, loaded, :user), lists_everyone(groups, loaded, :group)
+  require loaded.machines.are_consistent(), are_free(loaded, :user), are_free(loaded, :group)
+  require lists_everyone(users, loaded.machines, :user),
+    lists_everyone(groups, loaded.machines, :group)
   require are_steps_for(for_users, users, asked_in(loaded, :user))
   require are_steps_for(for_groups, groups, asked_in(loaded, :group))
   claim is_safe(loaded, for_users + for_groups)
 
-  roster.has_just_the_entries(users, loaded, :user)
-  roster.has_just_the_entries(groups, loaded, :group)
+  roster.has_just_the_entries(users, loaded.machines, :user)
+  roster.has_just_the_entries(groups, loaded.machines, :group)
   steps_are_safe(loaded, for_users + for_groups)
 }

@@ -1,6 +1,6 @@
 // Shows that the files are still fit to plan, once they have their new names.
 import ../ids { Account, Kind, Server }
-import ../merge { Merge }
+import ../merge { Machines, Merge }
 import ../rename_check { are_allowed, lists_name }
 import ../renames { are_renamed, asked_in, has_new_names, new_name }
 import ../roster { lists_everyone }
@@ -13,32 +13,32 @@ pub spec fn are_free(merge: Merge, kind: Kind) -> Bool {
   asked.all_distinct(rename => (rename.server, rename.from))
     and asked.all_distinct(rename => (rename.server, rename.to))
     and every rename in asked {
-      machine = merge.machine(rename.server)
+      machine = merge.machines.of(rename.server)
       (every entry in machine.entries(kind) { entry.name != rename.to })
         and not (kind is :user and lists_name(machine, rename.to))
     }
 }
 
 pub proof fn new_names_are_free(accounts: [Account], merge: Merge, kind: Kind) {
-  require lists_everyone(accounts, merge, kind)
-  require are_allowed(asked_in(merge, kind), accounts, merge, kind)
+  require lists_everyone(accounts, merge.machines, kind)
+  require are_allowed(asked_in(merge, kind), accounts, merge.machines, kind)
   claim are_free(merge, kind)
 }
 
 proof fn names_stay_distinct(merge: Merge, server: Server, kind: Kind) {
-  require are_free(merge, kind), merge.is_consistent()
-  claim merge.machine(server)
+  require are_free(merge, kind), merge.machines.are_consistent()
+  claim merge.machines.of(server)
     .entries(kind)
     .all_distinct(entry => new_name(server, entry.name, asked_in(merge, kind)))
 }
 
-pub proof fn files_stay_consistent(loaded: Merge, renamed: Merge) {
-  require loaded.is_consistent(), has_new_names(loaded, renamed)
+pub proof fn files_stay_consistent(loaded: Merge, renamed: Machines) {
+  require loaded.machines.are_consistent(), has_new_names(loaded, renamed)
   require are_free(loaded, :user), are_free(loaded, :group)
-  claim renamed.is_consistent()
+  claim renamed.are_consistent()
 
   prove every server: Server {
-    renamed.machine(server).has_distinct_names() and renamed.machine(server).has_primary_groups()
+    renamed.of(server).has_distinct_names() and renamed.of(server).has_primary_groups()
   } by {
     // Primary groups go by number, so only the names need a reason.
     names_stay_distinct(loaded, server, :user)
@@ -50,10 +50,11 @@ pub proof fn accounts_still_match(
   before: [Account],
   after: [Account],
   loaded: Merge,
-  renamed: Merge,
+  renamed: Machines,
   kind: Kind,
 ) {
-  require lists_everyone(before, loaded, kind), are_renamed(before, after, asked_in(loaded, kind))
+  require lists_everyone(before, loaded.machines, kind),
+    are_renamed(before, after, asked_in(loaded, kind))
   require has_new_names(loaded, renamed)
   claim lists_everyone(after, renamed, kind)
 }
