@@ -4,9 +4,9 @@ part proofs/combined
 import ./account_file { Entry }
 import ./ids { Id, Kind, Server, refuse_if_any }
 import ./intruders { is_member }
-import ./proofs/membership { combining_lets_nobody_in, ends_with_gid, has_gid }
 import ./merge { Machine }
 import ./plan { Plan }
+import ./proofs/membership { combining_lets_nobody_in, ends_with_gid, has_gid }
 import ./roster
 import ./safety { SafePlan, id_after, number_after }
 import ./warnings { has_namesakes, namesakes }

@@ -9,9 +9,9 @@ import printf
 import ./account_file
 import ./combined
 import ./ids { Kind, Refusal }
-import ./proofs/membership
 import ./merge
 import ./plan
+import ./proofs/membership
 import ./proofs/rename_steps
 import ./report
 

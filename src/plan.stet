@@ -7,12 +7,12 @@ import ./intruders { has_intruder }
 import ./merge { Machines, Merge }
 import ./numbering { is_short_of_numbers }
 import ./ordering
+import ./proofs/rename_steps
 import ./proofs/renamed_files
 import ./rename_check { are_allowed }
 import ./renames { Rename, Renames, are_renamed, asked_in, has_new_names }
-import ./proofs/rename_steps
 import ./reserved { Reserved, is_reserved }
-import ./roster { Roster, has_all_named, is_roster_of, lists_everyone }
+import ./roster { Roster, are_accounts_of, has_all_named, is_roster_of }
 import ./safety { SafePlan, can_be_taken, ends_at, id_after }
 import ./unused { is_free_regular }
 
@@ -37,12 +37,16 @@ spec fn is_sound_roster(accounts: [Account], merge: Merge, kind: Kind) -> Bool {
     and is_free_of_conflicts(accounts)
 }
 
+spec fn may_be_renamed(accounts: [Account], merge: Merge, kind: Kind) -> Bool {
+  are_allowed(asked_in(merge, kind), accounts, merge.machines, kind)
+}
+
 spec fn is_renamed_roster(accounts: [Account], loaded: Merge, kind: Kind) -> Bool {
   opaque
 
   any before: List<Account> {
     is_sound_roster(before, loaded, kind)
-      and are_allowed(asked_in(loaded, kind), before, loaded.machines, kind)
+      and may_be_renamed(before, loaded, kind)
       and are_renamed(before, accounts, asked_in(loaded, kind))
   }
 }
@@ -56,9 +60,7 @@ pub spec fn Plan.is_for(self, loaded: Merge) -> Bool {
 
 // The plan's accounts are those of its files.
 pub spec fn Plan.covers_its_files(self) -> Bool {
-  @machines.are_consistent()
-    and lists_everyone(@users.accounts, @machines, :user)
-    and lists_everyone(@groups.accounts, @machines, :group)
+  are_accounts_of(@machines, @users.accounts, @groups.accounts)
 }
 
 // No account ends on a reserved number, and no step leads to one.
@@ -77,7 +79,7 @@ spec fn is_cause_to_refuse(accounts: [Account], merge: Merge, kind: Kind) -> Boo
     and not (has_all_named(accounts, merge, kind)
       and is_free_of_conflicts(accounts)
       and (every a in accounts { not (a.is_pinned and is_reserved(merge, kind, a.id)) })
-      and are_allowed(asked_in(merge, kind), accounts, merge.machines, kind))
+      and may_be_renamed(accounts, merge, kind))
 }
 
 spec fn lets_someone_in(
@@ -138,6 +140,8 @@ pub proof fn room_rules_out_a_shortage(
   }
 }
 
+// Problems come in rounds: unknown accounts, conflicts, renames, names that would let someone in,
+// and a lack of free numbers. It refuses at the first round that has any.
 pub fn for_merge(take merge: Merge) -> Plan {
   proved require merge.machines.are_consistent()
   claim if succeeds { result.is_for(old merge) and result.covers_its_files() }
@@ -175,54 +179,76 @@ pub fn for_merge(take merge: Merge) -> Plan {
     conflicts.explain(merge.machines, users) + conflicts.explain(merge.machines, groups)
   )
 
-  spec loaded = merge
-  spec old_users = users.accounts
-  spec old_groups = groups.accounts
-  proof roster.has_distinct_names(old_users, loaded.machines, :user)
-  proof roster.has_distinct_names(old_groups, loaded.machines, :group)  // as for the users
-  user_renames = Renames.new(merge, :user)
-  group_renames = Renames.new(merge, :group)
+  (steps, machines) = rename_or_refuse(merge, edit users.accounts, edit groups.accounts)
+  refuse_if_any(intruders.explain(machines, users.accounts, groups.accounts))
+  (user_plan, group_plan) = renumber_or_refuse(users, groups)
+  Plan { renames: steps, machines, users: user_plan, groups: group_plan }
+}
+
+// Gives the accounts their new names. Returns the steps for that, and the files that they leave.
+fn rename_or_refuse(
+  take merge: Merge,
+  edit users: List<Account>,
+  edit groups: List<Account>,
+) -> (List<Rename>, Machines) {
+  proved require merge.machines.are_consistent()
+  proved require is_sound_roster(users, merge, :user), is_sound_roster(groups, merge, :group)
+  claim succeeds
+    == (may_be_renamed(old users, old merge, :user)
+      and may_be_renamed(old groups, old merge, :group))
+  claim if succeeds {
+    (steps, machines) = result
+    rename_steps.is_safe(old merge, steps)
+      and is_renamed_roster(users, old merge, :user)
+      and is_renamed_roster(groups, old merge, :group)
+      and are_renamed(old users, users, asked_in(old merge, :user))
+      and are_renamed(old groups, groups, asked_in(old merge, :group))
+      and has_new_names(old merge, machines)
+      and are_accounts_of(machines, users, groups)
+  }
+
+  for_users = Renames.new(merge, :user)
+  for_groups = Renames.new(merge, :group)
   refuse_if_any(
-    rename_check.explain(user_renames, merge.machines, users.accounts)
-      + rename_check.explain(group_renames, merge.machines, groups.accounts)
+    rename_check.explain(for_users, merge.machines, users)
+      + rename_check.explain(for_groups, merge.machines, groups)
   )
 
-  user_steps = user_renames.steps(users.accounts)
-  group_steps = group_renames.steps(groups.accounts)
-  user_renames.rename_accounts(edit users.accounts)
-  group_renames.rename_accounts(edit groups.accounts)
-  machines = renames.renamed_machines(merge, user_renames, group_renames)
+  user_steps = for_users.rename_accounts(edit users)
+  group_steps = for_groups.rename_accounts(edit groups)
+  machines = renames.renamed_machines(merge, for_users, for_groups)
 
-  // The new names were free, so the steps are safe, and the files are still fit to plan.
-  proof renamed_files.new_names_are_free(old_users, loaded, :user)
-  proof renamed_files.new_names_are_free(old_groups, loaded, :group)  // as for the users
-  proof rename_steps.planned_steps_are_safe(loaded, old_users, old_groups, user_steps, group_steps)
-  proof renamed_files.files_stay_consistent(loaded, machines)
-  proof renamed_files.accounts_still_match(old_users, users.accounts, loaded, machines, :user)
+  // The new names were free, so the files are still fit to plan, and the steps are safe.
+  proof renamed_files.are_fit_to_plan(old merge, machines, old users, old groups, users, groups)
+  proof rename_steps.planned_steps_are_safe(
+    old merge,
+    old users,
+    old groups,
+    user_steps,
+    group_steps,
+  )
+  (user_steps + group_steps, machines)
+}
 
-  // The groups match their files as the users do.
-  proof renamed_files.accounts_still_match(old_groups, groups.accounts, loaded, machines, :group)
-  prove is_renamed_roster(users.accounts, loaded, :user)
-  prove is_renamed_roster(groups.accounts, loaded, :group)
+fn renumber_or_refuse(users: Roster, groups: Roster) -> (SafePlan, SafePlan) {
+  proved require can_be_numbered(users.accounts, users.reserved),
+    can_be_numbered(groups.accounts, groups.reserved)
 
-  refuse_if_any(intruders.explain(machines, users.accounts, groups.accounts))
   match (make(users.accounts, users.reserved), make(groups.accounts, groups.reserved)) {
-    (some(user_plan), some(group_plan)) => Plan {
-      renames: user_steps + group_steps,
-      machines,
-      users: user_plan,
-      groups: group_plan,
-    }
+    (some(user_plan), some(group_plan)) => (user_plan, group_plan)
     (none, some(_)) => fail Refusal { reasons: ["no free UID"] }
     (some(_), none) => fail Refusal { reasons: ["no free GID"] }
     (none, none) => fail Refusal { reasons: ["no free UID", "no free GID"] }
   }
 }
 
+spec fn can_be_numbered(accounts: [Account], reserved: Reserved) -> Bool {
+  is_free_of_conflicts(accounts) and not reserved.has_a_pin(accounts) and has_dense_owners(accounts)
+}
+
 // Returns none if it needs a new number or a spare, and none is left.
 pub fn make(accounts: [Account], reserved: Reserved) -> SafePlan? {
-  proved require is_free_of_conflicts(accounts), not reserved.has_a_pin(accounts)
-  proved require has_dense_owners(accounts)
+  proved require can_be_numbered(accounts, reserved)
   claim if result is some(plan) {
     plan.accounts == accounts
       and (every id in plan.final_ids { not reserved.has(id) })

@@ -142,17 +142,14 @@ fn Renames.apply(self, server: Server, edit name: Text) {
   if @positions.get((server, name)) is some(at) { name = @asked[at].to }
 }
 
-// The renames, in the order of these accounts.
-pub fn Renames.steps(self, accounts: [Account]) -> List<Rename> {
-  claim are_steps_for(result, accounts, @asked)
-
-  accounts.filter_map(account => @asked[try @positions.get((account.server, account.name))])
-}
-
-pub fn Renames.rename_accounts(self, edit accounts: List<Account>) {
+// Returns the renames that it made, in the order of these accounts.
+pub fn Renames.rename_accounts(self, edit accounts: List<Account>) -> List<Rename> {
+  claim are_steps_for(result, old accounts, @asked)
   claim are_renamed(old accounts, accounts, @asked)
 
+  steps = accounts.filter_map(account => @asked[try @positions.get((account.server, account.name))])
   for edit account in accounts { @apply(account.server, edit account.name) }
+  steps
 }
 
 // Does to both servers' files what usermod -l and groupmod -n would.

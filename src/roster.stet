@@ -30,6 +30,13 @@ pub spec fn lists_everyone(accounts: [Account], machines: Machines, kind: Kind) 
     and (every at, entry in second { stands_for(accounts[first.size + at], :second, entry) })
 }
 
+// The files are consistent, and these are their users and their groups.
+pub spec fn are_accounts_of(machines: Machines, users: [Account], groups: [Account]) -> Bool {
+  machines.are_consistent()
+    and lists_everyone(users, machines, :user)
+    and lists_everyone(groups, machines, :group)
+}
+
 // The accounts on this server are just these entries.
 pub spec fn has_entries(accounts: [Account], server: Server, entries: [Entry]) -> Bool {
   (every entry in entries {

@@ -5,10 +5,10 @@
 // ones.
 import ../ids { Account, Kind, Server }
 import ../merge { Merge }
-import ./renamed_files { are_free }
 import ../rename_check { lists_name }
 import ../renames { Rename, are_steps_for, asked_in, new_name }
-import ../roster { lists_everyone }
+import ../roster { are_accounts_of }
+import ./renamed_files { are_free }
 
 // What a name on a server has become once the first `done` steps have been taken.
 spec fn name_after(kind: Kind, server: Server, name: Text, steps: [Rename], done: Int) -> Text {
@@ -183,9 +183,8 @@ pub proof fn planned_steps_are_safe(
   for_users: [Rename],
   for_groups: [Rename],
 ) {
-  require loaded.machines.are_consistent(), are_free(loaded, :user), are_free(loaded, :group)
-  require lists_everyone(users, loaded.machines, :user),
-    lists_everyone(groups, loaded.machines, :group)
+  require are_accounts_of(loaded.machines, users, groups)
+  require are_free(loaded, :user), are_free(loaded, :group)
   require are_steps_for(for_users, users, asked_in(loaded, :user))
   require are_steps_for(for_groups, groups, asked_in(loaded, :group))
   claim is_safe(loaded, for_users + for_groups)

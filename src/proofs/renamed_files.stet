@@ -3,7 +3,7 @@ import ../ids { Account, Kind, Server }
 import ../merge { Machines, Merge }
 import ../rename_check { are_allowed, lists_name }
 import ../renames { are_renamed, asked_in, has_new_names, new_name }
-import ../roster { lists_everyone }
+import ../roster { are_accounts_of, lists_everyone }
 
 // Each new name is given once, and its server's files don't have it yet.
 pub spec fn are_free(merge: Merge, kind: Kind) -> Bool {
@@ -19,7 +19,7 @@ pub spec fn are_free(merge: Merge, kind: Kind) -> Bool {
     }
 }
 
-pub proof fn new_names_are_free(accounts: [Account], merge: Merge, kind: Kind) {
+proof fn new_names_are_free(accounts: [Account], merge: Merge, kind: Kind) {
   require lists_everyone(accounts, merge.machines, kind)
   require are_allowed(asked_in(merge, kind), accounts, merge.machines, kind)
   claim are_free(merge, kind)
@@ -32,7 +32,7 @@ proof fn names_stay_distinct(merge: Merge, server: Server, kind: Kind) {
     .all_distinct(entry => new_name(server, entry.name, asked_in(merge, kind)))
 }
 
-pub proof fn files_stay_consistent(loaded: Merge, renamed: Machines) {
+proof fn files_stay_consistent(loaded: Merge, renamed: Machines) {
   require loaded.machines.are_consistent(), has_new_names(loaded, renamed)
   require are_free(loaded, :user), are_free(loaded, :group)
   claim renamed.are_consistent()
@@ -46,7 +46,7 @@ pub proof fn files_stay_consistent(loaded: Merge, renamed: Machines) {
   }
 }
 
-pub proof fn accounts_still_match(
+proof fn accounts_still_match(
   before: [Account],
   after: [Account],
   loaded: Merge,
@@ -57,4 +57,27 @@ pub proof fn accounts_still_match(
     are_renamed(before, after, asked_in(loaded, kind))
   require has_new_names(loaded, renamed)
   claim lists_everyone(after, renamed, kind)
+}
+
+pub proof fn are_fit_to_plan(
+  loaded: Merge,
+  renamed: Machines,
+  old_users: [Account],
+  old_groups: [Account],
+  users: [Account],
+  groups: [Account],
+) {
+  require are_accounts_of(loaded.machines, old_users, old_groups), has_new_names(loaded, renamed)
+  require are_allowed(asked_in(loaded, :user), old_users, loaded.machines, :user)
+  require are_allowed(asked_in(loaded, :group), old_groups, loaded.machines, :group)
+  require are_renamed(old_users, users, asked_in(loaded, :user))
+  require are_renamed(old_groups, groups, asked_in(loaded, :group))
+  claim are_free(loaded, :user) and are_free(loaded, :group)
+  claim are_accounts_of(renamed, users, groups)
+
+  new_names_are_free(old_users, loaded, :user)
+  new_names_are_free(old_groups, loaded, :group)
+  files_stay_consistent(loaded, renamed)
+  accounts_still_match(old_users, users, loaded, renamed, :user)
+  accounts_still_match(old_groups, groups, loaded, renamed, :group)
 }
