@@ -1,5 +1,6 @@
-// Accounts for every line of a passwd or group file. A line is an entry only if it's well formed,
-// and glibc read the same names and numbers from it.
+// Reads and writes passwd and group files. Reading accounts for every line, and one is an entry
+// only if it's well formed, and glibc read the same names and numbers from it. Writing puts an
+// entry's name, numbers and members back among the other fields of its line.
 import ./glibc { Glibc, Record }
 import ./ids { Id, Kind, max_id }
 
@@ -122,8 +123,6 @@ pub spec fn is_whole_file(kind: Kind, entries: [Entry], contents: [u8]) -> Bool 
     and entries.all_distinct(entry => entry.name)
 }
 
-const control_bytes = ascii_set_where(byte => byte < ' ' or byte == 127)
-
 pub fn read(kind: Kind, contents: [u8]) -> AccountFile {
   claim if succeeds and result.bad_lines.is_empty() {
     is_whole_file(kind, result.entries, contents)
@@ -140,51 +139,79 @@ pub fn read(kind: Kind, contents: [u8]) -> AccountFile {
     }
   }
 
-  records = match kind {
-    :user => Glibc.read_passwd(contents)
-    :group => Glibc.read_group(contents)
-  }
-
-  records_by_end = Map.of(records, record => (Int(record.end), record))
   lines = contents.split('\n').list()
-  var entries = List<Entry>(), bad_lines = List<BadLine>()
-  var first_lines = Map<Text, Int>(), end = 0
+  records = records_by_line(kind, contents, lines)
+  var entries = List<Entry>(), bad_lines = List<BadLine>(), first_lines = Map<Text, Int>()
   for at, line in lines {
     invariant every entry in entries { first_lines.has(entry.name) }
 
-    end = min(end + line.size + 1, contents.size)  // The last line may have no newline.
-    if is_ignored(line) {
-      if kind is :group and has_gid_and_members(line) {
-        bad_lines.push(BadLine { line: at + 1, flaw: :commented_out_group })
-      }
-
-      continue
-    }
-
-    entry = read_entry(kind, at + 1, line, records_by_end.get(end)) catch flaw {
+    found = read_line(kind, at + 1, line, records[at], edit first_lines) catch flaw {
       bad_lines.push(BadLine { line: at + 1, flaw })
       continue
     }
 
-    if first_lines.get(entry.name) is some(first_line) {
-      bad_lines.push(BadLine { line: at + 1, flaw: :repeated_name(entry.name, first_line) })
-      continue
-    }
-
-    first_lines[entry.name] = entry.line
-
-    // This comes last, so that it hides no other flaw, even a later line with the same name.
-    if line.find_in(control_bytes) is not none {
-      bad_lines.push(BadLine { line: at + 1, flaw: :control_character })
-    } else {
-      entries.push(entry)
-    }
+    if take found is some(entry) { entries.push(entry) }
   }
 
   AccountFile { entries, bad_lines }
 }
 
-fn is_ignored(line: [u8]) -> Bool {
+// What glibc read from each of the file's lines. A record only says where its line ends.
+fn records_by_line(kind: Kind, contents: [u8], lines: [[u8]]) -> List<Record?> {
+  records = match kind {
+    :user => Glibc.read_passwd(contents)
+    :group => Glibc.read_group(contents)
+  }
+
+  var by_end = Map<Int, Record>()
+  for record in take records { by_end[Int(record.end)] = record }
+
+  var by_line = List<Record?>(), end = 0
+  for line in lines {
+    end = min(end + line.size + 1, contents.size)  // The last line may have no newline.
+    by_line.push(by_end.swap_remove(end))
+  }
+
+  by_line
+}
+
+const control_bytes = ascii_set_where(byte => byte < ' ' or byte == 127)
+
+// Returns none for a line that has no effect, and fails with a bad line's first flaw. `first_lines`
+// has the line of each name that's been read so far.
+fn read_line(
+  kind: Kind,
+  line_number: Int,
+  line: [u8],
+  found: Record?,
+  edit first_lines: Map<Text, Int>,
+) -> Entry? {
+  claim if succeeds {
+    if result is some(entry) {
+      entry.line == line_number
+        and is_written_on(kind, entry, line)
+        and not is_blank_or_comment(line)
+        and not has_control_byte(line)
+    } else {
+      has_no_effect(kind, line)
+    }
+  }
+
+  if shows_no_account(line) {
+    if kind is :group and has_gid_and_members(line) { fail Flaw.commented_out_group }
+    return none
+  }
+
+  entry = read_entry(kind, line_number, line, found)
+  if first_lines.get(entry.name) is some(first) { fail Flaw.repeated_name(entry.name, first) }
+  first_lines[entry.name] = line_number
+
+  // This comes last, so that it hides no other flaw, even a later line with the same name.
+  if line.find_in(control_bytes) is not none { fail Flaw.control_character }
+  entry
+}
+
+fn shows_no_account(line: [u8]) -> Bool {
   claim result == is_blank_or_comment(line)
 
   if line.has(0) or line.has('\r') { return false }
