@@ -302,12 +302,13 @@ fn read_name(field: [u8]) -> Text {
   claim if succeeds { result.bytes == field }
 
   name = field.utf8() else fail Flaw.bad_name(field.utf8_lossy())
-  if not is_usable_name(name) { fail Flaw.bad_name(name) }
+  if not is_safe_word(name) { fail Flaw.bad_name(name) }
   name
 }
 
-// A name has to be one word in merge.txt and in a list of members, and safe to show in a command.
-fn is_usable_name(name: Str) -> Bool {
+// Any name, even a member's, has to be one word in merge.txt and in a list of members, and safe to
+// show in a command.
+fn is_safe_word(name: Str) -> Bool {
   if name.is_empty() or name.chars.any(c => c is ' ' | ',' or c.is_unsafe_to_print()) {
     return false
   }
@@ -316,9 +317,10 @@ fn is_usable_name(name: Str) -> Bool {
   name != ";" and not name.contains("\{}")
 }
 
-// A good line is still read as an account's if it has this for its first field.
-pub fn is_account_name(name: Str) -> Bool {
-  is_usable_name(name)
+// An account's own name also begins its line. So it can't have a colon, or a first character with
+// which the line would be read as something else.
+pub fn is_safe_first_field(name: Str) -> Bool {
+  is_safe_word(name)
     and not name.has(':')
     and not ["#", "+", "-", "\u{feff}"].any(mark => name.starts_with(mark))
 }

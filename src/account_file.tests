@@ -191,7 +191,7 @@ test "a name is fit for an account just if a line with it is read as that accoun
   for mark in marks {
     for name in [mark, "{mark}a", "a{mark}", "a{mark}b"] {
       file = read(kind, if kind is :user { "{name}:x:7:7::/:" } else { "{name}:x:7:" })
-      expect is_account_name(name) == file.entries.any(entry => entry.name == name)
+      expect is_safe_first_field(name) == file.entries.any(entry => entry.name == name)
     }
   }
 }

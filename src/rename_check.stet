@@ -1,7 +1,7 @@
 // Explains each of merge.txt's renames that can't be made.
 part proofs/name_clashes
 
-import ./account_file { is_account_name, spaced_members }
+import ./account_file { is_safe_first_field, spaced_members }
 import ./ids { Account, Kind, Server }
 import ./merge { Machine, Machines }
 import ./merge_file { at_line }
@@ -42,7 +42,7 @@ pub spec fn are_allowed(
   asked.all_distinct(rename => (rename.server, rename.from))
     and asked.all_distinct(rename => (rename.server, rename.to))
     and every rename in asked {
-      is_account_name(rename.to)
+      is_safe_first_field(rename.to)
         and not has_account(accounts, rename.server, rename.to)
         and not (kind is :user and lists_name(machines.of(rename.server), rename.to))
         and not makes_namesakes(rename, asked, accounts)
@@ -184,7 +184,7 @@ fn objection_to(rename: Rename, names: [NamesInUse; 2]) -> Objection? {
   here = names[Int(rename.server)]
   there = names[Int(rename.server.other())]
   if here.renamed_twice.has(rename.from) { return :twice }
-  if not is_account_name(rename.to) { return :bad_name }
+  if not is_safe_first_field(rename.to) { return :bad_name }
   if here.owners.has(rename.to) { return :taken }
   if here.given_twice.has(rename.to) { return :given_twice }
   if here.members.has(rename.to) { return :listed }

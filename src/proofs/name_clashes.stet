@@ -66,7 +66,7 @@ spec fn is_clear(rename: Rename, names: [NamesInUse; 2]) -> Bool {
 
   here = names[Int(rename.server)]
   there = names[Int(rename.server.other())]
-  is_account_name(rename.to)
+  is_safe_first_field(rename.to)
     and not here.renamed_twice.has(rename.from)
     and not here.given_twice.has(rename.to)
     and not here.owners.has(rename.to)
