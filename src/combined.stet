@@ -5,11 +5,11 @@ import ./account_file { Entry }
 import ./ids { Id, Kind, Server, refuse_if_any }
 import ./intruders { is_member }
 import ./merge { Machine }
+import ./namesakes { has_namesakes }
 import ./plan { Plan }
 import ./proofs/membership { combining_lets_nobody_in, ends_with_gid, has_gid }
 import ./roster
 import ./safety { SafePlan, id_after, number_after }
-import ./warnings { has_namesakes, namesakes }
 
 spec fn has_line(entries: [Entry], name: Text, id: Int) -> Bool {
   any entry in entries { entry.name == name and entry.id == id }
@@ -79,7 +79,7 @@ pub fn files(plan: Plan) -> Machine {
 fn shared_names(plan: Plan, kind: Kind) -> List<Text> {
   claim result.is_empty() == not has_namesakes(plan.of(kind).accounts)
 
-  namesakes(plan.of(kind).accounts).map(((a, b)) => {
+  namesakes.among(plan.of(kind).accounts).map(((a, b)) => {
     first = plan.machines.label(a)
     second = plan.machines.label(b)
     "{first} and {second} are different {kind.name}s with one name. If they're the same, add "

@@ -1,6 +1,7 @@
 // Finds what a plan for numbers leaves for the administrator to settle.
-import ./ids { Account, Kind, Server }
+import ./ids { Kind, Server }
 import ./merge { Machines }
+import ./namesakes
 import ./plan { Plan }
 import ./primary_groups { Mismatch }
 
@@ -11,37 +12,9 @@ pub fn find(plan: Plan) -> List<Text> {
     + primary_groups.mismatches(plan).map(mismatch => two_primary_groups(machines, mismatch))
 }
 
-pub spec fn has_namesakes(accounts: [Account]) -> Bool {
-  any a in accounts {
-    any b in accounts { a.name == b.name and a.owner != b.owner }
-  }
-}
-
-// The accounts that have one name and two owners, in the order of the later ones.
-pub fn namesakes(accounts: [Account]) -> List<(Account, Account)> {
-  claim result.is_empty() == not has_namesakes(accounts)
-
-  var first_by_name = Map<Text, Account>(), pairs = List<(Account, Account)>()
-  for at, account in accounts {
-    invariant every name, first in first_by_name {
-      first.name == name and accounts[..at].has(first)
-    }
-
-    invariant every done in accounts[..at] {
-      first_by_name.get(done.name) is some(first)
-        and (first.owner == done.owner or not pairs.is_empty())
-    }
-
-    first = first_by_name.get_or_insert(account.name, account)
-    if first.owner != account.owner { pairs.push((first, account)) }
-  }
-
-  pairs
-}
-
 // These may be a line that's missing from merge.txt.
 fn namesake_warnings(plan: Plan, kind: Kind) -> List<Text> {
-  namesakes(plan.of(kind).accounts).map(((a, b)) => {
+  namesakes.among(plan.of(kind).accounts).map(((a, b)) => {
     first = plan.machines.label(a)
     second = plan.machines.label(b)
     "{first} and {second} are planned as different {kind.name}s. "
