@@ -3,8 +3,7 @@ part proofs/combined
 
 import ./account_file { Entry }
 import ./ids { Id, Kind, Server, refuse_if_any }
-import ./intruders { is_member }
-import ./merge { Machine }
+import ./merge { Machine, is_member }
 import ./namesakes { has_namesakes }
 import ./plan { Plan }
 import ./proofs/membership { combining_lets_nobody_in, ends_with_gid, has_gid }

@@ -1,7 +1,7 @@
 // Finds the names in one server's member lists that would let in someone from the other, once the
 // files are combined.
 import ./ids { Account, Id, Server, is_free_of_conflicts }
-import ./merge { Machine, Machines }
+import ./merge { Machine, Machines, is_listed, is_member }
 
 // A person and a group, by their owners' numbers.
 data Membership { person: Size, group: Size }
@@ -11,15 +11,6 @@ data Listing { at: Size, gid: Id, name: Text }
 
 // A listed name that's someone else's on the other server, and what that person would get by it.
 data Crossing { server: Server, listing: Listing, gained: Membership }
-
-pub spec fn is_listed(login: Text, gid: Id, machine: Machine) -> Bool {
-  any group in machine.groups { group.id == gid and group.members.has(login) }
-}
-
-pub spec fn is_member(login: Text, gid: Id, machine: Machine) -> Bool {
-  is_listed(login, gid, machine)
-    or any user in machine.users { user.name == login and user.primary_gid == gid }
-}
 
 // One of the person's accounts is a listed or primary member, on its own server, of this group or
 // of one that merge.txt makes the same.

@@ -1,7 +1,8 @@
-// All that the administrator's folder says, once every line of it has been checked.
+// All that the administrator's folder says, once every line of it has been checked, and what it
+// means to be a member of a group there.
 import io
 import ./account_file { Entry, is_whole_file }
-import ./ids { Account, Kind, Server, refuse_if_any }
+import ./ids { Account, Id, Kind, Server, refuse_if_any }
 import ./merge_file { Instruction }
 
 // One server's account files, and both servers'.
@@ -27,6 +28,20 @@ pub fn Machine.entries(self, kind: Kind) -> [Entry] {
     :user => @users
     :group => @groups
   }
+}
+
+pub spec fn lists_name(machine: Machine, name: Text) -> Bool {
+  any group in machine.groups { group.members.has(name) }
+}
+
+pub spec fn is_listed(login: Text, gid: Id, machine: Machine) -> Bool {
+  any group in machine.groups { group.id == gid and group.members.has(login) }
+}
+
+// Logging in with these files gives the name this GID, as a listed or a primary member.
+pub spec fn is_member(login: Text, gid: Id, machine: Machine) -> Bool {
+  is_listed(login, gid, machine)
+    or any user in machine.users { user.name == login and user.primary_gid == gid }
 }
 
 pub spec fn Machine.has_primary_groups(self) -> Bool {

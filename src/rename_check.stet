@@ -3,13 +3,9 @@ part proofs/name_clashes
 
 import ./account_file { is_safe_first_field, spaced_members }
 import ./ids { Account, Kind, Server }
-import ./merge { Machine, Machines }
+import ./merge { Machine, Machines, lists_name }
 import ./merge_file { at_line }
 import ./renames { Rename, Renames, has_account, new_name }
-
-pub spec fn lists_name(machine: Machine, name: Text) -> Bool {
-  any group in machine.groups { group.members.has(name) }
-}
 
 spec fn lists_after_space(machine: Machine, name: Text) -> Bool {
   opaque

@@ -4,8 +4,8 @@
 // number, and its list of names stays as it is. test/real_tools.sh tries that on the real one.
 import ../account_file { Entry }
 import ../ids { Account, Server, Step }
-import ../intruders { has_intruder, is_in, is_member }
-import ../merge { Machine }
+import ../intruders { has_intruder, is_in }
+import ../merge { Machine, is_listed, is_member }
 import ../plan { Plan }
 import ../roster { lists_everyone, stands_for }
 import ../safety { SafePlan, id_after, number_after }
@@ -151,7 +151,7 @@ pub proof fn nobody_is_let_in(plan: Plan) {
   // And whoever has a listed name is in the group already, whichever server they're on.
   prove every user in users {
     every group in groups {
-      if intruders.is_listed(user.name, group.id, plan.machines.of(group.server)) {
+      if is_listed(user.name, group.id, plan.machines.of(group.server)) {
         is_in(user.owner, group.owner, plan.machines, users, groups)
       }
     }

@@ -4,8 +4,7 @@
 // file, and a user's in that server's member lists too. test/renames.sh tries that on the real
 // ones.
 import ../ids { Account, Kind, Server }
-import ../merge { Merge }
-import ../rename_check { lists_name }
+import ../merge { Merge, lists_name }
 import ../renames { Rename, are_steps_for, asked_in, new_name }
 import ../roster { are_accounts_of }
 import ./renamed_files { are_free }

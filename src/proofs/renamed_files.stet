@@ -1,7 +1,7 @@
 // Shows that the files are still fit to plan, once they have their new names.
 import ../ids { Account, Kind, Server }
-import ../merge { Machines, Merge }
-import ../rename_check { are_allowed, lists_name }
+import ../merge { Machines, Merge, lists_name }
+import ../rename_check { are_allowed }
 import ../renames { are_renamed, asked_in, has_new_names, new_name }
 import ../roster { are_accounts_of, lists_everyone }
 
