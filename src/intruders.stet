@@ -51,14 +51,14 @@ pub fn explain(machines: Machines, users: [Account], groups: [Account]) -> List<
   proved require users.all_distinct(user => (user.server, user.name)), is_free_of_conflicts(groups)
   claim result.is_empty() == not has_intruder(machines, users, groups)
 
-  owners = Owners.new(users, groups)
-  crossings = owners.crossings_from(machines, :first) + owners.crossings_from(machines, :second)
-  intrusions = owners.new_members(crossings, machines)
-  Set.of(intrusions).keys().map(crossing => owners.problem(machines, crossing))
+  index = AccountIndex.new(users, groups)
+  crossings = index.crossings_from(machines, :first) + index.crossings_from(machines, :second)
+  intrusions = index.new_members(crossings, machines)
+  Set.of(intrusions).keys().map(crossing => index.problem(machines, crossing))
 }
 
 // Finds the person who has a login, and the group that has a GID.
-type Owners {
+type AccountIndex {
   by_login: Map<(Server, Text), Size>,
   by_gid: Map<(Server, Id), Size>,
   users: ProofOnly<List<Account>>,
@@ -73,11 +73,11 @@ type Owners {
     any group in @groups { group.server == gid.0 and group.id == gid.1 }
   }
 
-fn Owners.new(users: [Account], groups: [Account]) -> Owners {
+fn AccountIndex.new(users: [Account], groups: [Account]) -> AccountIndex {
   proved require users.all_distinct(user => (user.server, user.name)), is_free_of_conflicts(groups)
   claim result.users == users and result.groups == groups
 
-  Owners {
+  AccountIndex {
     by_login: Map.of(users, user => ((user.server, user.name), user.owner)),
     by_gid: Map.of(groups, group => ((group.server, group.id), group.owner)),
     users: proof_only(users),
@@ -86,7 +86,7 @@ fn Owners.new(users: [Account], groups: [Account]) -> Owners {
 }
 
 // A name that's one person's on both servers is left out, since it lets in nobody new.
-fn Owners.crossings_from(self, machines: Machines, server: Server) -> List<Crossing> {
+fn AccountIndex.crossings_from(self, machines: Machines, server: Server) -> List<Crossing> {
   claim every crossing in result {
     any user in @users {
       any group in @groups {
@@ -123,7 +123,7 @@ fn Owners.crossings_from(self, machines: Machines, server: Server) -> List<Cross
 }
 
 // The other server's logins and their people, but for those who have the same login on this one.
-fn Owners.outsiders(self, server: Server) -> Map<Text, Size> {
+fn AccountIndex.outsiders(self, server: Server) -> Map<Text, Size> {
   claim every name: Text {
     there = @by_login.get((server.other(), name))
     result.get(name) == if there == @by_login.get((server, name)) { none } else { there }
@@ -147,7 +147,7 @@ fn Owners.outsiders(self, server: Server) -> Map<Text, Size> {
   outsiders
 }
 
-fn Owners.new_members(self, crossings: [Crossing], machines: Machines) -> List<Crossing> {
+fn AccountIndex.new_members(self, crossings: [Crossing], machines: Machines) -> List<Crossing> {
   claim result.is_empty() == every crossing in crossings {
     is_in(crossing.gained.person, crossing.gained.group, machines, @users, @groups)
   }
@@ -157,7 +157,7 @@ fn Owners.new_members(self, crossings: [Crossing], machines: Machines) -> List<C
 }
 
 // Only the wanted groups are looked into, which is much quicker where there are many long lists.
-fn Owners.members_of(self, wanted: Set<Size>, machines: Machines) -> Set<Membership> {
+fn AccountIndex.members_of(self, wanted: Set<Size>, machines: Machines) -> Set<Membership> {
   claim every m: Membership {
     result.has(m) == (wanted.has(m.group) and is_in(m.person, m.group, machines, @users, @groups))
   }
@@ -168,7 +168,7 @@ fn Owners.members_of(self, wanted: Set<Size>, machines: Machines) -> Set<Members
   )
 }
 
-fn Owners.members_on(
+fn AccountIndex.members_on(
   self,
   machine: Machine,
   server: Server,
@@ -205,12 +205,12 @@ fn Owners.members_on(
   primary + listed.filter_map(listing => @membership(server, listing.name, listing.gid))
 }
 
-fn Owners.is_among(self, server: Server, gid: Id, groups: Set<Size>) -> Bool {
+fn AccountIndex.is_among(self, server: Server, gid: Id, groups: Set<Size>) -> Bool {
   @by_gid.get((server, gid)) is some(group) and groups.has(group)
 }
 
 // It's none if the server has no such account.
-fn Owners.membership(self, server: Server, login: Text, gid: Id) -> Membership? {
+fn AccountIndex.membership(self, server: Server, login: Text, gid: Id) -> Membership? {
   Membership { person: try @by_login.get((server, login)), group: try @by_gid.get((server, gid)) }
 }
 
@@ -236,7 +236,7 @@ fn listings(machine: Machine, is_wanted: fn(Text, Id) -> Bool) -> List<Listing> 
   found
 }
 
-fn Owners.problem(self, machines: Machines, crossing: Crossing) -> Text {
+fn AccountIndex.problem(self, machines: Machines, crossing: Crossing) -> Text {
   here = machines.of(crossing.server)
   there = machines.of(crossing.server.other())
   group = here.groups[crossing.listing.at]
