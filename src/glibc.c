@@ -1,5 +1,4 @@
 // The C side of glibc.stet.
-#define _GNU_SOURCE
 #include <errno.h>
 #include <grp.h>
 #include <pwd.h>
