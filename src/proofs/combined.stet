@@ -114,10 +114,6 @@ proof fn renumbering_gives_no_group(
   require not has_namesakes(plan.users.accounts), is_renumbered(after, plan, server)
   require is_final(login, uid, plan.users)
   claim if is_member(login, gid, after) { ends_with_gid(uid, gid, plan) }
-
-  prove every user in plan.machines.of(server).users {
-    if user.name == login { final_id(server, user.id, plan.users) == uid }
-  }
 }
 
 proof fn joining_harms_nobody(plan: Plan, first: Machine, second: Machine, merged: Machine) {

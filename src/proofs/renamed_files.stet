@@ -19,12 +19,6 @@ pub spec fn are_free(merge: Merge, kind: Kind) -> Bool {
     }
 }
 
-proof fn new_names_are_free(accounts: [Account], merge: Merge, kind: Kind) {
-  require lists_everyone(accounts, merge.machines, kind)
-  require are_allowed(asked_in(merge, kind), accounts, merge.machines, kind)
-  claim are_free(merge, kind)
-}
-
 proof fn names_stay_distinct(merge: Merge, server: Server, kind: Kind) {
   require are_free(merge, kind), merge.machines.are_consistent()
   claim merge.machines.of(server)
@@ -46,19 +40,6 @@ proof fn files_stay_consistent(loaded: Merge, renamed: Machines) {
   }
 }
 
-proof fn accounts_still_match(
-  before: [Account],
-  after: [Account],
-  loaded: Merge,
-  renamed: Machines,
-  kind: Kind,
-) {
-  require lists_everyone(before, loaded.machines, kind),
-    are_renamed(before, after, asked_in(loaded, kind))
-  require has_new_names(loaded, renamed)
-  claim lists_everyone(after, renamed, kind)
-}
-
 pub proof fn are_fit_to_plan(
   loaded: Merge,
   renamed: Machines,
@@ -75,9 +56,5 @@ pub proof fn are_fit_to_plan(
   claim are_free(loaded, :user) and are_free(loaded, :group)
   claim are_accounts_of(renamed, users, groups)
 
-  new_names_are_free(old_users, loaded, :user)
-  new_names_are_free(old_groups, loaded, :group)
   files_stay_consistent(loaded, renamed)
-  accounts_still_match(old_users, users, loaded, renamed, :user)
-  accounts_still_match(old_groups, groups, loaded, renamed, :group)
 }
