@@ -163,13 +163,16 @@ fn records_by_line(kind: Kind, contents: [u8], lines: [[u8]]) -> List<Record?> {
     :group => Glibc.read_group(contents)
   }
 
-  var by_end = Map<Int, Record>()
-  for record in take records { by_end[Int(record.end)] = record }
-
-  var by_line = List<Record?>(), end = 0
+  var ends = List<Int>(), end = 0
   for line in lines {
     end = min(end + line.size + 1, contents.size)  // The last line may have no newline.
-    by_line.push(by_end.swap_remove(end))
+    ends.push(end)
+  }
+
+  var by_line: List<Record?> = List.filled(lines.size, none)
+  for record in take records {
+    at = ends.partition_point(line_end => line_end < record.end)
+    if ends.get(at) == record.end { by_line[at] = record }
   }
 
   by_line
