@@ -53,11 +53,6 @@ pub proof fn has_just_the_entries(accounts: [Account], machines: Machines, kind:
   claim has_entries(accounts, :second, machines.second.entries(kind))
 }
 
-pub proof fn has_distinct_names(accounts: [Account], machines: Machines, kind: Kind) {
-  require lists_everyone(accounts, machines, kind), machines.are_consistent()
-  claim accounts.all_distinct(account => (account.server, account.name))
-}
-
 spec fn has_name(account: Account, word: AccountName) -> Bool {
   account.server == word.server and account.name == word.name
 }
