@@ -1,6 +1,7 @@
-// Reads and writes passwd and group files. Reading accounts for every line, and one is an entry
-// only if it's well formed, and glibc read the same names and numbers from it. Writing puts an
-// entry's name, numbers and members back among the other fields of its line.
+// Reads passwd and group files, and writes the combined ones.
+//
+// No line vanishes as a file is read. A line is an entry only if it's well formed, and glibc read
+// the same names and numbers from it.
 import ./glibc { Glibc, Record }
 import ./ids { Id, Kind, max_id }
 
